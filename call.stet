@@ -1,0 +1,165 @@
+// One request's progress through its pages, slice by slice. Nothing else writes to a page table.
+
+import ./request { Frame, Page, PageTable, Rejection, Request }
+
+// One write to a page table.
+pub data Change { page: Page, old_frame: Frame, new_frame: Frame }
+
+pub type Ending = finished | abandoned | rejected(Rejection)
+
+// What became of a request. `slices` has the number of pages that each slice remapped.
+pub data CallReport { request: Request, ending: Ending, changes: List<Change>, slices: List<Size> }
+
+// Where a call goes on from. It can't be dropped, so each call has to be given an Ending.
+unique type Progress { next_page: Page } must finish
+
+type Stage = open(Progress) | ended(Ending)
+
+pub type Call {
+  pub readonly request: Request,
+  pub readonly changes: List<Change>,
+  pub readonly slices: List<Size>,
+  stage: Stage,
+}
+  claim is_in_order(@request, @changes)
+  claim are_slices_of(@changes, @slices)
+  claim match @stage {
+    :open(progress) => {
+      progress.next_page == @request.first_page + @changes.size
+        and (@changes.is_empty() or @changes.size < @request.page_count)
+    }
+    :ended(ending) => is_honest(ending, @request, @changes)
+  }
+
+pub fn Call.new(request: Request) -> Call {
+  stage = Stage.open(Progress { next_page: request.first_page })
+  Call { request, changes: [], slices: [], stage }
+}
+
+// Returns none while the call is yet to start or is preempted.
+pub fn Call.ending(self) -> Ending? {
+  match @stage {
+    :open(_) => none
+    :ended(ending) => ending
+  }
+}
+
+// Remaps up to `budget` more pages. A budget of 0 still does one, since a host that's always short
+// of time would otherwise never finish.
+pub fn Call.run_slice(edit self, edit page_table: PageTable, budget: Size) {
+  proved require @ending() is none and @request.fits_table(page_table.size)
+
+  claim @ran_slice(old self, old page_table, page_table, budget)
+
+  if edit @stage is :open(progress) {
+    pages_left = @request.page_count - @changes.size
+    page_count = min(max(budget, 1), pages_left)
+    for _ in 0..page_count {
+      invariant wrote_only(@request, @changes, (old @changes).size, old page_table, page_table)
+
+      page = progress.next_page
+      new_frame = @request.first_frame + u64(page - @request.first_page)
+      old_frame = replace(edit page_table[page], new_frame)
+      @changes.push(Change { page, old_frame, new_frame })
+      progress.next_page += 1
+    }
+
+    @slices.push(page_count)
+    if page_count == pages_left { end(edit @stage, :finished) }
+  }
+}
+
+// Gives up on the pages that are left. A call that has already ended stays as it is.
+pub fn Call.abandon(edit self) { end(edit @stage, :abandoned) }
+
+pub fn Call.reject(edit self, reason: Rejection) {
+  proved require @changes.is_empty()
+
+  end(edit @stage, :rejected(reason))
+}
+
+// Abandons the call if it hasn't ended.
+pub fn Call.into_report(take self) -> CallReport {
+  Call { request, changes, slices, stage } = take self
+  CallReport { request, ending: settle(take stage, :abandoned), changes, slices }
+}
+
+fn end(edit stage: Stage, ending: Ending) {
+  if stage is :open(_) { _ = settle(replace(edit stage, :ended(ending)), ending) }
+}
+
+// Uses up a stage, and returns how its call ended, which is `otherwise` if it was still open.
+fn settle(take stage: Stage, otherwise: Ending) -> Ending {
+  match take stage {
+    :open(progress) => {
+      Progress { next_page: _ } = take progress
+      otherwise
+    }
+    :ended(ending) => ending
+  }
+}
+
+// The changes are the request's first pages, each once and to the frame that was asked for.
+pub spec fn is_in_order(request: Request, changes: [Change]) -> Bool {
+  changes.size <= request.page_count and every i, change in changes {
+    change.page == request.first_page + i and change.new_frame == request.first_frame + i
+  }
+}
+
+// Every change belongs to one slice, and no slice is empty.
+pub spec fn are_slices_of(changes: [Change], slices: [Size]) -> Bool {
+  slices.sum() == changes.size and slices.size <= changes.size and every size in slices { size > 0 }
+}
+
+// A call is reported as finished exactly when all of its pages are done.
+pub spec fn is_honest(ending: Ending, request: Request, changes: [Change]) -> Bool {
+  match ending {
+    :finished => changes.size == request.page_count and changes.size > 0
+    :abandoned => changes.is_empty() or changes.size < request.page_count
+    :rejected(_) => changes.is_empty()
+  }
+}
+
+// Whether this call is `before` after one more slice, which turned `old_table` into `new_table`.
+pub spec fn Call.ran_slice(
+  self,
+  before: Call,
+  old_table: [Frame],
+  new_table: [Frame],
+  budget: Int,
+) -> Bool {
+  request = before.request
+  done = before.changes.size
+  now_done = min(done + max(budget, 1), request.page_count)
+
+  @request == request
+    and @slices.size == before.slices.size + 1
+    and @slices[..before.slices.size] == before.slices
+    and @changes.size == now_done
+    and now_done > done
+    and @changes[..done] == before.changes
+    and (if now_done == request.page_count {
+      @ending() is some(:finished)
+    } else {
+      @ending() is none
+    })
+    and wrote_only(request, @changes, done, old_table, new_table)
+}
+
+// The table has been given the request's changes from number `done` on, and nothing else.
+pub spec fn wrote_only(
+  request: Request,
+  changes: [Change],
+  done: Int,
+  old_table: [Frame],
+  new_table: [Frame],
+) -> Bool {
+  new_table.size == old_table.size and every page, frame in new_table {
+    offset = page - request.first_page
+    if 0 <= done <= offset < changes.size {
+      frame == request.first_frame + offset and changes[offset].old_frame == old_table[page]
+    } else {
+      frame == old_table[page]
+    }
+  }
+}

@@ -1,0 +1,48 @@
+const three_pages = Request { first_page: 1, page_count: 3, first_frame: 70 }
+
+test "each slice goes on where the last one stopped" {
+  var page_table: PageTable = [10, 11, 12, 13, 14], call = Call.new(three_pages)
+  call.run_slice(edit page_table, budget: 2)
+  expect page_table == [10, 70, 71, 13, 14] and call.ending() is none
+
+  // If the second slice redid page 1, it would overwrite this.
+  page_table[1] = 99
+  call.run_slice(edit page_table, budget: 2)
+  expect page_table == [10, 99, 71, 72, 14]
+
+  report = call.into_report()
+  expect report.ending == :finished and report.slices == [2, 1]
+  expect report.changes == [
+    Change { page: 1, old_frame: 11, new_frame: 70 },
+    Change { page: 2, old_frame: 12, new_frame: 71 },
+    Change { page: 3, old_frame: 13, new_frame: 72 },
+  ]
+}
+
+test "a slice with no time still does one page" {
+  var page_table: PageTable = [10, 11, 12, 13], call = Call.new(three_pages)
+  for _ in 0..3 { call.run_slice(edit page_table, budget: 0) }
+  report = call.into_report()
+  expect report.ending == :finished and report.slices == [1, 1, 1]
+}
+
+test "a call that's left open is reported as abandoned, with the pages that it did" {
+  var page_table: PageTable = [10, 11, 12, 13], call = Call.new(three_pages)
+  call.run_slice(edit page_table, budget: 1)
+  report = call.into_report()
+  expect report.ending == :abandoned and report.changes.map(change => change.page) == [1]
+}
+
+test "abandoning a finished call leaves it finished" {
+  var page_table: PageTable = [10, 11, 12, 13], call = Call.new(three_pages)
+  call.run_slice(edit page_table, budget: 3)
+  call.abandon()
+  expect call.into_report().ending == :finished
+}
+
+test "a request may end at the very last frame" {
+  var page_table: PageTable = [10, 11, 12, 13]
+  var call = Call.new(Request { ..three_pages, first_frame: Frame.max_value() - 2 })
+  call.run_slice(edit page_table, budget: 9)
+  expect call.into_report().ending == :finished and page_table[3] == Frame.max_value()
+}

@@ -1,0 +1,40 @@
+// What a guest asks the host to do, and when the host won't begin it.
+
+// A guest's position among the host's guests.
+pub type GuestId = Size
+
+// A position in a guest's page table.
+pub type Page = Size
+
+// The number of a frame of the host's memory.
+pub type Frame = u64
+
+// The frame that each page is mapped to, from page 0 on.
+pub type PageTable = List<Frame>
+
+// Asks to map a run of a guest's pages to a run of frames of the same length.
+pub data Request { guest: GuestId = 0, first_page: Page, page_count: Size, first_frame: Frame }
+
+pub type Rejection = unknown_guest | no_pages | pages_out_of_range | frames_out_of_range
+
+// Whether a request names some pages, and all of its pages and frames exist.
+pub spec fn Request.fits(self, tables: [PageTable]) -> Bool {
+  @guest < tables.size and @fits_table(tables[@guest].size)
+}
+
+pub spec fn Request.fits_table(self, table_size: Int) -> Bool {
+  @page_count > 0
+    and @first_page + @page_count <= table_size
+    and @first_frame + @page_count - 1 <= Frame.max_value()
+}
+
+// The whole range is checked before the first slice, so that a request never fails partway.
+internal fn Request.rejection(self, tables: [PageTable]) -> Rejection? {
+  claim (result is none) == @fits(tables)
+
+  page_table = tables.get(@guest) else return :unknown_guest
+  if @page_count == 0 { return :no_pages }
+  if @first_page + @page_count > page_table.size { return :pages_out_of_range }
+  if @first_frame.checked_add(u64(@page_count - 1)) is none { return :frames_out_of_range }
+  none
+}
