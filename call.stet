@@ -2,6 +2,9 @@
 
 import ./request { Frame, Page, PageTable, Rejection, Request }
 
+// A request's position among those that the host has been given.
+pub type CallId = distinct Int where it >= 0
+
 // One write to a page table.
 pub data Change { page: Page, old_frame: Frame, new_frame: Frame }
 
@@ -43,6 +46,8 @@ pub fn Call.ending(self) -> Ending? {
     :ended(ending) => ending
   }
 }
+
+pub fn Call.is_queued(self) -> Bool { @ending() is none and @slices.is_empty() }
 
 // Remaps up to `budget` more pages. A budget of 0 still does one, since a host that's always short
 // of time would otherwise never finish.

@@ -5,6 +5,8 @@ pub module
 must be proved
 
 import ./call
+import ./cookie
+import ./host
 import ./request
 
 pub type GuestId = request.GuestId
@@ -14,6 +16,15 @@ pub type PageTable = request.PageTable
 pub type Request = request.Request
 pub type Rejection = request.Rejection
 
+pub type CallId = call.CallId
 pub type Change = call.Change
 pub type Ending = call.Ending
 pub type CallReport = call.CallReport
+
+pub type Cookie = cookie.Cookie
+pub type Reason = cookie.Reason
+
+pub type Host = host.Host
+pub type Outcome = host.Outcome
+pub type Refusal = host.Refusal
+pub type Report = host.Report

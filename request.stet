@@ -1,7 +1,7 @@
 // What a guest asks the host to do, and when the host won't begin it.
 
 // A guest's position among the host's guests.
-pub type GuestId = Size
+pub type GuestId = distinct Int where it >= 0
 
 // A position in a guest's page table.
 pub type Page = Size
@@ -19,7 +19,7 @@ pub type Rejection = unknown_guest | no_pages | pages_out_of_range | frames_out_
 
 // Whether a request names some pages, and all of its pages and frames exist.
 pub spec fn Request.fits(self, tables: [PageTable]) -> Bool {
-  @guest < tables.size and @fits_table(tables[@guest].size)
+  Int(@guest) < tables.size and @fits_table(tables[Int(@guest)].size)
 }
 
 pub spec fn Request.fits_table(self, table_size: Int) -> Bool {
@@ -32,7 +32,7 @@ pub spec fn Request.fits_table(self, table_size: Int) -> Bool {
 internal fn Request.rejection(self, tables: [PageTable]) -> Rejection? {
   claim (result is none) == @fits(tables)
 
-  page_table = tables.get(@guest) else return :unknown_guest
+  page_table = tables.get(Int(@guest)) else return :unknown_guest
   if @page_count == 0 { return :no_pages }
   if @first_page + @page_count > page_table.size { return :pages_out_of_range }
   if @first_frame.checked_add(u64(@page_count - 1)) is none { return :frames_out_of_range }

@@ -1,0 +1,104 @@
+// The cookie that a preempted call returns, and the rule for taking one back. No other module can
+// look inside a cookie, and the package's users can't import this one to make their own.
+
+import ./call as calls { Call, CallId }
+import ./request { GuestId }
+
+sealed Seal
+
+// A cookie only names a preemption. The host keeps the progress, so a cookie can't rewind a call.
+type Contents { host_key: u64, guest: GuestId, call: CallId, slice_count: Size }
+
+pub type Cookie = Seal<Contents>
+
+// Why the host wouldn't run a slice. If several reasons apply, it gives the first.
+pub type Reason =
+  | other_host
+  | other_guest
+  | other_request
+  | call_finished
+  | call_abandoned
+  | stale_cookie
+  | already_started
+
+// A guest's attempt to resume a call, at the host that has this key.
+pub data Attempt { host_key: u64, guest: GuestId, call: CallId }
+
+// Returns the cookie that lets `attempt` go on after its call's first `slice_count` slices.
+pub fn issue(attempt: Attempt, slice_count: Size) -> Cookie {
+  claim issued_for(result) == attempt and issued_after(result) == slice_count
+
+  Attempt { host_key, guest, call } = attempt
+  Seal(Contents { host_key, guest, call, slice_count })
+}
+
+// Returns none if the cookie may resume its call, which is one of `known_calls`.
+pub fn refusal(cookie: Cookie, attempt: Attempt, known_calls: [Call]) -> Reason? {
+  claim (result is none) == is_current(cookie, attempt, known_calls)
+  claim if result is some(reason) { is_true_reason(reason, cookie, attempt, known_calls) }
+
+  contents = contents_of(cookie)
+  if contents.host_key != attempt.host_key { return :other_host }
+  if contents.guest != attempt.guest { return :other_guest }
+  if contents.call != attempt.call { return :other_request }
+
+  // Two hosts can be given the same key, so the cookie may still name a preemption that never
+  // happened here.
+  index = Int(attempt.call)
+  if index >= known_calls.size { return :other_host }
+  call = known_calls[index]
+  if call.request.guest != contents.guest or not 0 < contents.slice_count <= call.slices.size {
+    return :other_host
+  }
+
+  if call.ending() is some(:finished) { return :call_finished }
+  if call.ending() is some(:abandoned) { return :call_abandoned }
+  if contents.slice_count < call.slices.size { return :stale_cookie }
+  none
+}
+
+fn contents_of(cookie: Cookie) -> Contents { reveal cookie }
+
+pub spec fn issued_for(cookie: Cookie) -> Attempt {
+  contents = contents_of(cookie)
+  Attempt { host_key: contents.host_key, guest: contents.guest, call: contents.call }
+}
+
+pub spec fn issued_after(cookie: Cookie) -> Int { contents_of(cookie).slice_count }
+
+// The cookie was issued for this very attempt, by the latest slice of a call that's still open.
+pub spec fn is_current(cookie: Cookie, attempt: Attempt, known_calls: [Call]) -> Bool {
+  index = Int(attempt.call)
+  issued_for(cookie) == attempt
+    and could_be_from(cookie, known_calls)
+    and known_calls[index].ending() is none
+    and issued_after(cookie) == known_calls[index].slices.size
+}
+
+// The cookie names a slice that one of these calls has run for its own guest.
+spec fn could_be_from(cookie: Cookie, known_calls: [Call]) -> Bool {
+  index = Int(issued_for(cookie).call)
+  index < known_calls.size
+    and known_calls[index].request.guest == issued_for(cookie).guest
+    and 0 < issued_after(cookie) <= known_calls[index].slices.size
+}
+
+pub spec fn is_true_reason(
+  reason: Reason,
+  cookie: Cookie,
+  attempt: Attempt,
+  known_calls: [Call],
+) -> Bool {
+  owner = issued_for(cookie)
+  index = Int(attempt.call)
+  is_own = owner == attempt and index < known_calls.size
+  match reason {
+    :other_host => owner.host_key != attempt.host_key or not could_be_from(cookie, known_calls)
+    :other_guest => owner.guest != attempt.guest
+    :other_request => owner.call != attempt.call
+    :call_finished => is_own and known_calls[index].ending() is some(:finished)
+    :call_abandoned => is_own and known_calls[index].ending() is some(:abandoned)
+    :stale_cookie => is_own and issued_after(cookie) < known_calls[index].slices.size
+    :already_started => false
+  }
+}

@@ -1,0 +1,106 @@
+const three_pages = Request { first_page: 0, page_count: 3, first_frame: 70 }
+
+fn two_guests(key: u64 = 1) -> Host { Host.new(key, [[10, 11, 12], [20, 21, 22]]) }
+
+fn cookie_in(outcome: Outcome) -> Cookie {
+  :preempted(cookie) = outcome else panic("the call should have been preempted")
+  cookie
+}
+
+test "a guest's cookies take its call to the end" {
+  var host = two_guests()
+  call = host.submit(three_pages)
+  first = cookie_in(host.start(call, budget: 1))
+  expect host.page_tables[0] == [70, 11, 12]
+  second = cookie_in(host.resume(0, call, first, budget: 1))
+  expect host.resume(0, call, second, budget: 5) is :finished
+
+  report = host.shut_down()
+  expect report.page_tables == [[70, 71, 72], [20, 21, 22]] and report.refusals.is_empty()
+  expect report.calls[0].ending == :finished and report.calls[0].slices == [1, 1, 1]
+}
+
+test "a cookie is refused for another guest or request, and still works for its own" {
+  var host = two_guests()
+  mine = host.submit(three_pages)
+  sibling = host.submit(three_pages)
+  theirs = host.submit(Request { ..three_pages, guest: 1 })
+  cookie = cookie_in(host.start(mine, budget: 1))
+  _ = host.start(sibling, budget: 1)
+  _ = host.start(theirs, budget: 1)
+
+  expect host.resume(1, mine, cookie, budget: 9) is :refused(:other_guest)
+  expect host.resume(1, theirs, cookie, budget: 9) is :refused(:other_guest)
+  expect host.resume(0, sibling, cookie, budget: 9) is :refused(:other_request)
+  expect host.resume(0, 99, cookie, budget: 9) is :refused(:other_request)
+  expect host.page_tables == [[70, 11, 12], [70, 21, 22]]
+  expect host.resume(0, mine, cookie, budget: 9) is :finished
+
+  expect host.shut_down().refusals == [
+    Refusal { guest: 1, call: mine, reason: :other_guest },
+    Refusal { guest: 1, call: theirs, reason: :other_guest },
+    Refusal { guest: 0, call: sibling, reason: :other_request },
+    Refusal { guest: 0, call: 99, reason: :other_request },
+  ]
+}
+
+test "a cookie works once, and a call starts once" {
+  var host = two_guests()
+  call = host.submit(three_pages)
+  first = cookie_in(host.start(call, budget: 1))
+  second = cookie_in(host.resume(0, call, first, budget: 1))
+  expect host.resume(0, call, first, budget: 1) is :refused(:stale_cookie)
+  expect host.start(call, budget: 1) is :refused(:already_started)
+  expect host.resume(0, call, second, budget: 1) is :finished
+  expect host.resume(0, call, second, budget: 1) is :refused(:call_finished)
+  expect host.start(call, budget: 1) is :refused(:already_started)
+  expect host.shut_down().calls[0].slices == [1, 1, 1]
+}
+
+test "an abandoned call keeps the pages that it did, and does no more" {
+  var host = two_guests()
+  call = host.submit(three_pages)
+  cookie = cookie_in(host.start(call, budget: 2))
+  host.abandon(call)
+  expect host.resume(0, call, cookie, budget: 1) is :refused(:call_abandoned)
+  expect host.start(call, budget: 1) is :refused(:call_abandoned)
+
+  report = host.shut_down()
+  expect report.calls[0].ending == :abandoned and report.page_tables[0] == [70, 71, 12]
+}
+
+test "a request that runs off the table is rejected before it changes anything" {
+  var host = two_guests()
+  call = host.submit(Request { ..three_pages, first_page: 1 })
+  expect host.start(call, budget: 1) is :rejected(:pages_out_of_range)
+
+  report = host.shut_down()
+  expect report.calls[0].ending == :rejected(:pages_out_of_range)
+  expect report.page_tables[0] == [10, 11, 12]
+}
+
+// Returns the cookie from the first slice of call 0, on a host that's then thrown away.
+fn cookie_from_elsewhere(key: u64) -> Cookie {
+  var host = two_guests(key)
+  cookie = cookie_in(host.start(host.submit(three_pages), budget: 1))
+  _ = host.shut_down()
+  cookie
+}
+
+test "a guest can't get a working cookie from a host of its own" {
+  var host = two_guests(key: 1)
+  call = host.submit(three_pages)
+  _ = host.start(call, budget: 1)
+  expect host.resume(0, call, cookie_from_elsewhere(key: 2), budget: 1) is :refused(:other_host)
+  expect host.shut_down().calls[0].slices == [1]
+}
+
+test "even with the same key, a cookie can't name a preemption that didn't happen" {
+  cookie = cookie_from_elsewhere(key: 1)
+  var host = two_guests(key: 1)
+  expect host.resume(0, 0, cookie, budget: 1) is :refused(:other_host)
+  call = host.submit(Request { ..three_pages, guest: each(0, 1) })
+  if host.calls[0].request.guest == 1 { _ = host.start(call, budget: 1) }
+  expect host.resume(0, call, cookie, budget: 1) is :refused(:other_host)
+  expect host.shut_down().page_tables[0] == [10, 11, 12]
+}
