@@ -85,6 +85,8 @@ pub fn Call.reject(edit self, reason: Rejection) {
 
 // Abandons the call if it hasn't ended.
 pub fn Call.into_report(take self) -> CallReport {
+  claim result.describes(old self)
+
   Call { request, changes, slices, stage } = take self
   CallReport { request, ending: settle(take stage, :abandoned), changes, slices }
 }
@@ -102,6 +104,21 @@ fn settle(take stage: Stage, otherwise: Ending) -> Ending {
     }
     :ended(ending) => ending
   }
+}
+
+// The report says what the call did, and keeps the call's own rules.
+internal spec fn CallReport.describes(self, call: Call) -> Bool {
+  @request == call.request
+    and @ending == (call.ending() else :abandoned)
+    and @changes == call.changes
+    and @slices == call.slices
+    and @is_sound()
+}
+
+pub spec fn CallReport.is_sound(self) -> Bool {
+  is_in_order(@request, @changes)
+    and are_slices_of(@changes, @slices)
+    and is_honest(@ending, @request, @changes)
 }
 
 // The changes are the request's first pages, each once and to the frame that was asked for.

@@ -1,6 +1,6 @@
 // The simulated hypervisor, which runs calls one slice at a time and decides who may resume them.
 
-import ./call as calls { Call, CallId, CallReport }
+import ./call as calls { Call, CallId, CallReport, Ending }
 import ./cookie as cookies { Attempt, Cookie, Reason }
 import ./request as requests { GuestId, PageTable, Rejection, Request }
 
@@ -25,11 +25,19 @@ pub type Host {
 // Makes a host with one guest for each page table. It refuses the cookies of any host with another
 // key, so keep the key from the guests, or one could get a matching cookie from a host of its own.
 pub fn Host.new(key: u64, take page_tables: List<PageTable>) -> Host {
+  claim result.page_tables == old page_tables
+  claim result.calls.is_empty() and result.refusals.is_empty()
+
   Host { key, page_tables, refusals: [], calls: [] }
 }
 
 // Queues a request without running any of it. Ids count up from 0.
 pub fn Host.submit(edit self, request: Request) -> CallId {
+  claim Int(result) == old @calls.size and @calls.size == old @calls.size + 1
+  claim @calls[Int(result)].request == request and @calls[Int(result)].is_queued()
+  claim @keeps_calls_but(old self, result)
+  claim @page_tables == old @page_tables and @refusals == old @refusals
+
   id = CallId(@calls.size)
   @calls.push(Call.new(request))
   id
@@ -38,6 +46,15 @@ pub fn Host.submit(edit self, request: Request) -> CallId {
 // Runs a call's first slice, which remaps up to `budget` pages, and always at least one.
 pub fn Host.start(edit self, call: CallId, budget: Size) -> Outcome {
   require Int(call) < @calls.size
+
+  spec before = old @calls[Int(call)]
+  claim if not before.is_queued() {
+    @refused(old self, before.request.guest, call, result)
+  } else if before.request.fits(old @page_tables) {
+    @ran_slice(old self, call, budget, result)
+  } else {
+    result is :rejected(rejection) and @ended(old self, call, :rejected(rejection))
+  }
 
   index = Int(call)
   request = @calls[index].request
@@ -67,6 +84,21 @@ pub fn Host.resume(
   cookie: Cookie,
   budget: Size,
 ) -> Outcome {
+  claim if (old self).accepts(guest, call, cookie) {
+    @ran_slice(old self, call, budget, result)
+  } else {
+    @refused(old self, guest, call, result)
+  }
+
+  claim if result is :refused(reason) {
+    cookies.is_true_reason(reason, cookie, Attempt { host_key: @key, guest, call }, @calls)
+  }
+
+  // Whatever cookie a guest holds, it can't change another guest's pages.
+  claim every other, page_table in @page_tables {
+    other == Int(guest) or page_table == (old @page_tables)[other]
+  }
+
   match cookies.refusal(cookie, Attempt { host_key: @key, guest, call }, @calls) {
     some(reason) => @refuse(guest, call, reason)
     none => @run_slice(call, budget)
@@ -78,14 +110,26 @@ pub fn Host.resume(
 pub fn Host.abandon(edit self, call: CallId) {
   require Int(call) < @calls.size
 
+  claim @ended(old self, call, old @calls[Int(call)].ending() else :abandoned)
+
   @calls[Int(call)].abandon()
 }
 
 // Abandons each call that hasn't ended, and reports on them all.
 pub fn Host.shut_down(take self) -> Report {
+  claim result.page_tables == old @page_tables and result.refusals == old @refusals
+  claim result.calls.size == old @calls.size
+  claim every i, report in result.calls { report.describes((old @calls)[i]) }
+
   Host { key: _, page_tables, refusals, calls: all_calls } = take self
   var reports = List<CallReport>()
-  for call in take all_calls { reports.push(call.into_report()) }
+  for at, call in take all_calls {
+    invariant reports.size == at
+    invariant every i, report in reports { report.describes((old @calls)[i]) }
+
+    reports.push(call.into_report())
+  }
+
   Report { page_tables, calls: reports, refusals }
 }
 
@@ -95,9 +139,74 @@ fn Host.refuse(edit self, guest: GuestId, call: CallId, reason: Reason) -> Outco
 }
 
 fn Host.run_slice(edit self, id: CallId, budget: Size) -> Outcome {
+  proved require Int(id) < @calls.size and @calls[Int(id)].ending() is none
+  proved require @calls[Int(id)].request.fits(@page_tables)
+
+  claim @ran_slice(old self, id, budget, result)
+
   edit call = @calls[Int(id)]
   guest = call.request.guest
   call.run_slice(edit @page_tables[Int(guest)], budget)
   if call.ending() is some(:finished) { return :finished }
   :preempted(cookies.issue(Attempt { host_key: @key, guest, call: id }, call.slices.size))
+}
+
+// Whether this guest can resume this call with this cookie.
+pub spec fn Host.accepts(self, guest: GuestId, call: CallId, cookie: Cookie) -> Bool {
+  cookies.is_current(cookie, Attempt { host_key: @key, guest, call }, @calls)
+}
+
+// All that has happened since `before` is one slice of this call, which returned `outcome`.
+pub spec fn Host.ran_slice(self, before: Host, id: CallId, budget: Int, outcome: Outcome) -> Bool {
+  index = Int(id)
+  if index >= @calls.size or @calls.size != before.calls.size { return false }
+  call = @calls[index]
+  guest = Int(call.request.guest)
+
+  @keeps_calls_but(before, id)
+    and @refusals == before.refusals
+    and guest < @page_tables.size == before.page_tables.size
+    and call.ran_slice(before.calls[index], before.page_tables[guest], @page_tables[guest], budget)
+    and (every other, page_table in @page_tables {
+      other == guest or page_table == before.page_tables[other]
+    })
+    and match outcome {
+      :finished => call.ending() is some(:finished)
+      :preempted(cookie) => @accepts(call.request.guest, id, cookie)
+      :rejected(_) | :refused(_) => false
+    }
+}
+
+// All that has happened since `before` is that this refusal was recorded.
+pub spec fn Host.refused(
+  self,
+  before: Host,
+  guest: GuestId,
+  call: CallId,
+  outcome: Outcome,
+) -> Bool {
+  outcome is :refused(reason)
+    and @refusals == before.refusals + [Refusal { guest, call, reason }]
+    and @page_tables == before.page_tables
+    and identical(@calls, before.calls)
+    and @key == before.key
+}
+
+// All that has happened since `before` is that this call was given this ending.
+pub spec fn Host.ended(self, before: Host, id: CallId, ending: Ending) -> Bool {
+  index = Int(id)
+  index < @calls.size == before.calls.size
+    and @calls[index].ending() == ending
+    and @calls[index].request == before.calls[index].request
+    and @calls[index].changes == before.calls[index].changes
+    and @calls[index].slices == before.calls[index].slices
+    and @keeps_calls_but(before, id)
+    and @page_tables == before.page_tables
+    and @refusals == before.refusals
+}
+
+pub spec fn Host.keeps_calls_but(self, before: Host, id: CallId) -> Bool {
+  @key == before.key
+    and @calls.size >= before.calls.size
+    and every i, call in before.calls { i == Int(id) or identical(@calls[i], call) }
 }
