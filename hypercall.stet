@@ -8,6 +8,7 @@ import ./call
 import ./cookie
 import ./host
 import ./request
+import ./scenario
 
 pub type GuestId = request.GuestId
 pub type Page = request.Page
@@ -28,3 +29,8 @@ pub type Host = host.Host
 pub type Outcome = host.Outcome
 pub type Refusal = host.Refusal
 pub type Report = host.Report
+
+pub type Scenario = scenario.Scenario
+pub type Step = scenario.Step
+pub type BadStep = scenario.BadStep
+pub type Problem = scenario.Problem
