@@ -32,5 +32,6 @@ pub type Report = host.Report
 
 pub type Scenario = scenario.Scenario
 pub type Step = scenario.Step
+pub type Replay = scenario.Replay
 pub type BadStep = scenario.BadStep
 pub type Problem = scenario.Problem

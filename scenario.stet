@@ -3,7 +3,7 @@
 import ./call as calls { CallId }
 import ./cookie as cookies { Cookie }
 import ./host as hosts { Host, Outcome, Report }
-import ./request as requests { PageTable, Request }
+import ./request as requests { GuestId, PageTable, Request }
 
 // A guest's id is its position in `page_tables`, and a call's is its position in `requests`. After
 // the schedule, each call that's still open runs to its end, in the batch's order, in slices of
@@ -21,6 +21,19 @@ pub type Step =
   | run(call: CallId, budget: Size)
   // The call's guest drops its latest cookie, so the call is abandoned.
   | drop(call: CallId)
+  // Some guest presents a cookie that a call returned earlier. If that happens to be a valid
+  // resumption, the slice runs.
+  | replay(Replay)
+
+// `guest` tries to resume `call` with a cookie that `cookie_from` returned. That's its latest
+// cookie, unless `cookie_index` picks one, counting from 0.
+pub data Replay {
+  guest: GuestId,
+  call: CallId,
+  cookie_from: CallId,
+  cookie_index: Size? = none,
+  budget: Size = 1,
+}
 
 // A step that can't be played. It's a mistake in the test, and not a guest's misbehavior.
 pub data BadStep { step: Size, problem: Problem }
@@ -69,7 +82,16 @@ fn Player.play(edit self, step: Step) fails Problem {
       if @issued[Int(call)].is_empty() { fail :no_such_cookie }
       @host.abandon(call)
     }
+    :replay(replay) => @replay(replay)
   }
+}
+
+fn Player.replay(edit self, replay: Replay) fails Problem {
+  if Int(replay.call) >= @issued.size { fail :unknown_call }
+  issued = @issued.get(Int(replay.cookie_from)) else fail :unknown_call
+  cookie = issued.get(replay.cookie_index else (issued.size - 1)) else fail :no_such_cookie
+  outcome = @host.resume(replay.guest, replay.call, cookie, replay.budget)
+  if outcome is :preempted(next) { @issued[Int(replay.call)].push(next) }
 }
 
 fn Player.check_is_open(self, call: CallId) fails Problem {

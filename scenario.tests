@@ -1,3 +1,6 @@
+import ./cookie { Reason }
+import ./host { Refusal }
+
 const five_pages = Request { first_page: 0, page_count: 5, first_frame: 70 }
 const one_request = Scenario { page_tables: [[10, 11, 12, 13, 14]], requests: [five_pages] }
 
@@ -51,4 +54,54 @@ test "a step that can't be played is named, and isn't skipped" {
   expect play([:run(0, 1), :drop(0), :drop(0)]) fails BadStep { step: 2, problem: :call_has_ended }
   expect "{BadStep { step: 1, problem: :call_has_ended }}"
     == "step 1 of the schedule names a call that has already ended"
+}
+
+test "a second guest's replay is refused, and neither guest's call is disturbed" {
+  report = Scenario {
+    page_tables: [[10, 11, 12, 13, 14], [20, 21, 22, 23, 24]],
+    requests: [five_pages, Request { guest: 1, first_page: 0, page_count: 3, first_frame: 90 }],
+    schedule: [
+      :run(0, 2),
+      :run(1, 1),
+      :replay(Replay { guest: 1, call: 0, cookie_from: 0 }),
+      :replay(Replay { guest: 1, call: 1, cookie_from: 0 }),
+    ],
+  }.run()
+
+  expect report.refusals == [
+    Refusal { guest: 1, call: 0, reason: :other_guest },
+    Refusal { guest: 1, call: 1, reason: :other_guest },
+  ]
+
+  expect report.calls.map(call => call.slices) == [[2, 3], [1, 2]]
+  expect report.page_tables == [[70, 71, 72, 73, 74], [90, 91, 92, 23, 24]]
+}
+
+const own_cookie = Replay { guest: 0, call: 0, cookie_from: 0 }
+
+fn reasons(take schedule: List<Step>) -> List<Reason> {
+  play(schedule).refusals.map(refusal => refusal.reason)
+}
+
+test "a guest's own cookie is refused once it's used, dropped or its call has finished" {
+  first_cookie = Replay { ..own_cookie, cookie_index: 0 }
+  expect reasons([:run(0, 1), :run(0, 1), :replay(first_cookie)]) == [:stale_cookie]
+  expect reasons([:run(0, 1), :drop(0), :replay(own_cookie)]) == [:call_abandoned]
+  expect reasons([:run(0, 1), :run(0, 9), :replay(own_cookie)]) == [:call_finished]
+}
+
+test "a replay that's a valid resumption runs its slice" {
+  report = play([:run(0, 2), :replay(own_cookie)])
+  expect report.refusals.is_empty() and report.calls[0].slices == [2, 1, 2]
+}
+
+test "a replay has to name real calls, and a cookie that was issued" {
+  expect play([:replay(own_cookie)]) fails BadStep { step: 0, problem: :no_such_cookie }
+  expect play([:run(0, 1), :replay(Replay { ..own_cookie, cookie_index: 1 })]) fails BadStep {
+    step: 1,
+    problem: :no_such_cookie,
+  }
+
+  unknown = each(Replay { ..own_cookie, call: 1 }, Replay { ..own_cookie, cookie_from: 1 })
+  expect play([:run(0, 1), :replay(unknown)]) fails BadStep { step: 1, problem: :unknown_call }
 }
