@@ -1,0 +1,190 @@
+// Compares the package with a slow model that's written from SPEC.md and shares none of its code.
+// The model keeps a list of the pages that each call has left, and never works out a position.
+
+import hypercall {
+  BadStep, CallId, CallReport, Change, Ending, Frame, GuestId, PageTable, Problem, Reason, Refusal,
+  Rejection, Replay, Report, Request, Scenario, Step,
+}
+
+type ModelCall {
+  request: Request,
+  left: List<(Size, Frame)> = [],
+  changes: List<Change> = [],
+  slices: List<Size> = [],
+  cookie_count: Size = 0,
+  ending: Ending? = none,
+}
+
+type Model { tables: List<PageTable>, calls: List<ModelCall>, refusals: List<Refusal> = [] }
+
+fn Model.begin(edit self, index: Int) -> Rejection? {
+  edit call = @calls[index]
+  page_table = @tables.get(Int(call.request.guest)) else return :unknown_guest
+  if call.request.page_count == 0 { return :no_pages }
+  pages = List.filled_by(call.request.page_count, i => call.request.first_page + i)
+  if pages.any(page => page_table.get(page) is none) { return :pages_out_of_range }
+  for i, page in pages {
+    frame = call.request.first_frame.checked_add(u64(i)) else return :frames_out_of_range
+    call.left.push((page, frame))
+  }
+
+  none
+}
+
+fn Model.slice(edit self, index: Int, budget: Size) {
+  if @calls[index].slices.is_empty() and @begin(index) is some(rejection) {
+    @calls[index].ending = :rejected(rejection)
+    return
+  }
+
+  edit call = @calls[index]
+  edit page_table = @tables[Int(call.request.guest)]
+  var spent = 0
+  loop {
+    (page, frame) = call.left.remove(0)
+    call.changes.push(Change { page, old_frame: page_table[page], new_frame: frame })
+    page_table[page] = frame
+    spent += 1
+    if call.left.is_empty() or spent >= budget { break }
+  }
+
+  call.slices.push(spent)
+  if call.left.is_empty() { call.ending = :finished } else { call.cookie_count += 1 }
+}
+
+fn Model.replay(edit self, replay: Replay) fails Problem {
+  index = Int(replay.call)
+  if max(index, Int(replay.cookie_from)) >= @calls.size { fail :unknown_call }
+  owner = @calls[Int(replay.cookie_from)]
+  if (replay.cookie_index else 0) >= owner.cookie_count { fail :no_such_cookie }
+
+  reason: Reason = if replay.guest != owner.request.guest {
+    :other_guest
+  } else if replay.call != replay.cookie_from {
+    :other_request
+  } else if owner.ending == :finished {
+    :call_finished
+  } else if owner.ending == :abandoned {
+    :call_abandoned
+  } else if replay.cookie_index is some(n) and n + 1 != owner.cookie_count {
+    :stale_cookie
+  } else {
+    @slice(index, replay.budget)
+    return
+  }
+
+  @refusals.push(Refusal { guest: replay.guest, call: replay.call, reason })
+}
+
+fn Model.play(edit self, step: Step) fails Problem {
+  if step is :replay(replay) {
+    @replay(replay)
+    return
+  }
+
+  (:run(id, _) | :drop(id)) = step else return
+  edit call = @calls.get(Int(id)) else fail :unknown_call
+  if call.ending is not none { fail :call_has_ended }
+  if step is :run(_, budget) {
+    @slice(Int(id), budget)
+  } else {
+    if call.cookie_count == 0 { fail :no_such_cookie }
+    call.ending = :abandoned
+  }
+}
+
+fn Model.finish(edit self, budget: Size) -> Report {
+  var calls = List<CallReport>()
+  for index in 0..@calls.size {
+    while @calls[index].ending is none { @slice(index, budget) }
+    call = @calls[index]
+    ending = call.ending else panic("the loop ran until the call ended")
+    calls.push(CallReport {
+      request: call.request,
+      ending,
+      changes: call.changes,
+      slices: call.slices,
+    })
+  }
+
+  Report { page_tables: @tables, calls, refusals: @refusals }
+}
+
+const tables: List<PageTable> = [[10, 11, 12, 13, 14, 15, 16, 17], [20, 21, 22, 23, 24, 25]]
+
+fn bad_step_in(scenario: Scenario) -> BadStep? {
+  _ = scenario.run() catch bad_step { return bad_step }
+  none
+}
+
+// A step that the model can't play has to be the package's mistake too. It's then left out, so that
+// the rest of the schedule is still tried.
+fn compare(take requests: List<Request>, steps: [Step], default_budget: Size) {
+  var model = Model { tables, calls: requests.map(request => ModelCall { request }) }
+  var scenario = Scenario { page_tables: tables, requests, default_budget }
+  for step in steps {
+    scenario.schedule.push(step)
+    model.play(step) catch problem {
+      last = scenario.schedule.size - 1
+      expect bad_step_in(scenario) == BadStep { step: last, problem }
+      _ = scenario.schedule.pop()
+    }
+  }
+
+  expect scenario.run() == model.finish(default_budget)
+}
+
+// The numbers are small, so that requests overlap and steps often name the same call.
+type UpTo2 = Int where 0 <= it <= 2
+type UpTo3 = Int where 0 <= it <= 3
+type UpTo7 = Int where 0 <= it <= 7
+type Draft { guest: UpTo2, first_page: UpTo3, page_count: UpTo7, first_frame: Frame }
+type Move = run(UpTo3, UpTo3) | drop(UpTo3) | replay(UpTo2, UpTo3, UpTo3, UpTo2?, UpTo3)
+
+fn Draft.request(self) -> Request {
+  Draft { guest, first_page, page_count, first_frame } = self
+  Request { guest: GuestId(guest), first_page, page_count, first_frame }
+}
+
+fn Move.step(self) -> Step {
+  match self {
+    :run(call, budget) => :run(CallId(call), budget)
+    :drop(call) => :drop(CallId(call))
+    :replay(guest, call, from, cookie_index, budget) => :replay(Replay {
+      guest: GuestId(guest),
+      call: CallId(call),
+      cookie_from: CallId(from),
+      cookie_index,
+      budget,
+    })
+  }
+}
+
+test "any batch agrees with the model" (drafts: List<Draft>, moves: List<Move>, budget: UpTo7) {
+  compare(drafts.map(draft => draft.request()), moves.map(move => move.step()), budget)
+}
+
+// Generated schedules seldom present a call's own cookie, so this tries every short one.
+test "every schedule of three steps agrees with the model" {
+  requests: List<Request> = [
+    Request { first_page: 0, page_count: 3, first_frame: 70 },
+    Request { first_page: 1, page_count: 4, first_frame: 80 },
+    Request { guest: 1, first_page: 0, page_count: 2, first_frame: 90 },
+  ]
+
+  var steps = List<Step>()
+  for index in 0..3 {
+    call = CallId(index)
+    steps.extend([:run(call, 0), :run(call, 2), :drop(call)])
+    for guest in 0..2 {
+      replay = Replay { guest: GuestId(guest), call, cookie_from: 0 }
+      steps.extend([:replay(replay), :replay(Replay { ..replay, cookie_index: 0 })])
+    }
+  }
+
+  for first in steps {
+    for second in steps {
+      for third in steps { compare(requests, [first, second, third], 2) }
+    }
+  }
+}
