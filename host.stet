@@ -21,6 +21,9 @@ pub type Host {
   internal readonly calls: List<Call>,
 }
   claim every call in @calls { call.slices.is_empty() or call.request.fits(@page_tables) }
+  claim every call in @calls {
+    if call.ending() is some(:rejected(_)) { not call.request.fits(@page_tables) }
+  }
 
 // Makes a host with one guest for each page table. It refuses the cookies of any host with another
 // key, so keep the key from the guests, or one could get a matching cookie from a host of its own.

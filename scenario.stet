@@ -1,6 +1,6 @@
 // Plays a test that's written as data, by acting as its guests.
 
-import ./call as calls { CallId }
+import ./call as calls { Call, CallId }
 import ./cookie as cookies { Cookie }
 import ./host as hosts { Host, Outcome, Report }
 import ./request as requests { GuestId, PageTable, Request }
@@ -49,29 +49,77 @@ BadStep is Shown {
 }
 
 pub fn Scenario.run(self) -> Report fails BadStep {
+  claim terminates
+  claim if @schedule.is_empty() { succeeds }
+  claim if succeeds { result.calls.size == @requests.size }
+  claim if succeeds {
+    every i, call in result.calls { call.request == @requests[i] and call.is_sound() }
+  }
+
+  // No schedule or replay keeps a valid request from finishing, unless its guest drops the cookie.
+  claim if succeeds {
+    every i, call in result.calls {
+      match call.ending {
+        :finished => call.request.fits(@page_tables) and not drops(@schedule, i)
+        :abandoned => drops(@schedule, i)
+        :rejected(_) => not call.request.fits(@page_tables)
+      }
+    }
+  }
+
   var player = Player.new(@page_tables, @requests)
   for index, step in @schedule {
+    invariant player.is_playing(self, @schedule[..index])
+
     player.play(step) catch problem {
       _ = player.host.shut_down()
       fail BadStep { step: index, problem }
     }
   }
 
-  for index in 0..@requests.size { player.finish(CallId(index), @default_budget) }
+  for index in 0..@requests.size {
+    invariant player.is_playing(self, @schedule)
+    invariant every i in 0..index { player.host.calls[i].ending() is not none }
+
+    player.finish(CallId(index), @default_budget)
+  }
+
   player.host.shut_down()
 }
 
 // The host, and the cookies that each call has returned, oldest first.
 type Player { host: Host, issued: List<List<Cookie>> }
+  claim @issued.size == @host.calls.size
+
+  // Each open call can go on, whatever has been replayed.
+  claim every i, call in @host.calls {
+    if call.ending() is none {
+      match @issued[i].last() {
+        some(cookie) => @host.accepts(call.request.guest, CallId(i), cookie)
+        none => call.is_queued()
+      }
+    }
+  }
 
 fn Player.new(page_tables: [PageTable], batch: [Request]) -> Player {
+  claim result.host.page_tables == page_tables and result.host.calls.size == batch.size
+  claim every i, call in result.host.calls { call.request == batch[i] and call.is_queued() }
+
   // No cookie enters or leaves a scenario, so any key will do.
   var host = Host.new(key: 0, copy page_tables)
-  for request in batch { _ = host.submit(request) }
+  for at, request in batch {
+    invariant host.page_tables == page_tables and host.calls.size == at
+    invariant every i, call in host.calls { call.request == batch[i] and call.is_queued() }
+
+    _ = host.submit(request)
+  }
+
   Player { host, issued: List.filled_by(batch.size, _ => List<Cookie>()) }
 }
 
 fn Player.play(edit self, step: Step) fails Problem {
+  claim if succeeds { @follows(old self, [step]) }
+
   match step {
     :run(call, budget) => {
       @check_is_open(call)
@@ -87,6 +135,8 @@ fn Player.play(edit self, step: Step) fails Problem {
 }
 
 fn Player.replay(edit self, replay: Replay) fails Problem {
+  claim @follows(old self, [])
+
   if Int(replay.call) >= @issued.size { fail :unknown_call }
   issued = @issued.get(Int(replay.cookie_from)) else fail :unknown_call
   cookie = issued.get(replay.cookie_index else (issued.size - 1)) else fail :no_such_cookie
@@ -100,11 +150,25 @@ fn Player.check_is_open(self, call: CallId) fails Problem {
 }
 
 fn Player.finish(edit self, call: CallId, budget: Size) {
-  while @host.calls[Int(call)].ending() is none { @run_slice(call, budget) }
+  proved require Int(call) < @host.calls.size
+
+  claim @follows(old self, []) and @host.calls[Int(call)].ending() is not none
+
+  while @host.calls[Int(call)].ending() is none {
+    invariant @follows(old self, [])
+    decreases slices_left(@host.calls[Int(call)])
+
+    @run_slice(call, budget)
+  }
 }
 
 // Does what a well-behaved guest would do next.
 fn Player.run_slice(edit self, call: CallId, budget: Size) {
+  proved require Int(call) < @host.calls.size and @host.calls[Int(call)].ending() is none
+
+  claim @follows(old self, [])
+  claim slices_left(@host.calls[Int(call)]) < slices_left(old @host.calls[Int(call)])
+
   index = Int(call)
   outcome = match @issued[index].last() {
     some(cookie) => @host.resume(@host.calls[index].request.guest, call, cookie, budget)
@@ -112,4 +176,40 @@ fn Player.run_slice(edit self, call: CallId, budget: Size) {
   }
 
   if outcome is :preempted(cookie) { @issued[index].push(cookie) }
+}
+
+spec fn drops(steps: [Step], index: Int) -> Bool {
+  any step in steps { step is :drop(call) and Int(call) == index }
+}
+
+spec fn is_abandoned(call: Call) -> Bool { call.ending() is some(:abandoned) }
+
+// A limit on how often a call's guest still has to run it. The 1 is for a call that's rejected.
+spec fn slices_left(call: Call) -> Int {
+  if call.ending() is none { call.request.page_count - call.changes.size + 1 } else { 0 }
+}
+
+spec fn have_same_sizes(a: [PageTable], b: [PageTable]) -> Bool {
+  a.size == b.size and every guest, page_table in a { page_table.size == b[guest].size }
+}
+
+// The host has the scenario's guests and requests, and has abandoned just what `played` drops.
+spec fn Player.is_playing(self, scenario: Scenario, played: [Step]) -> Bool {
+  have_same_sizes(@host.page_tables, scenario.page_tables)
+    and @host.calls.size == scenario.requests.size
+    and every i, call in @host.calls {
+      call.request == scenario.requests[i] and is_abandoned(call) == drops(played, i)
+    }
+}
+
+// Since `before`, no call has been reopened, and those that were abandoned are what `played` drops.
+spec fn Player.follows(self, before: Player, played: [Step]) -> Bool {
+  have_same_sizes(@host.page_tables, before.host.page_tables)
+    and @host.calls.size == before.host.calls.size
+    and every i, call in @host.calls {
+      earlier = before.host.calls[i]
+      call.request == earlier.request
+        and (earlier.ending() is none or call.ending() is not none)
+        and is_abandoned(call) == (is_abandoned(earlier) or drops(played, i))
+    }
 }
