@@ -1,0 +1,131 @@
+// Laws about several calls to a Host. This file is only here for its proofs, and the package's
+// users can't import it.
+
+import ./call as calls { CallId }
+import ./cookie as cookies { Cookie }
+import ./host as hosts { Host }
+import ./request as requests { GuestId, PageTable, Request }
+
+// Everything that can be done to a Host, with any cookie at all.
+pub type Action =
+  | submit(Request)
+  | start(CallId, Size)
+  | resume(GuestId, CallId, Cookie, Size)
+  | abandon(CallId)
+
+fn apply(edit host: Host, action: Action) {
+  match action {
+    :submit(request) => _ = host.submit(request)
+    :start(call, budget) => _ = host.start(call, budget)
+    :resume(guest, call, cookie, budget) => _ = host.resume(guest, call, cookie, budget)
+    :abandon(call) => host.abandon(call)
+  }
+}
+
+// A cookie that has resumed its call never does so again, whatever happens in between.
+pub fn cookie_works_once(
+  edit host: Host,
+  guest: GuestId,
+  call: CallId,
+  cookie: Cookie,
+  budget: Size,
+  later: [Action],
+) -> Bool {
+  claim result
+
+  if host.resume(guest, call, cookie, budget) is :refused(_) { return true }
+  for action in later {
+    invariant Int(call) < host.calls.size
+    invariant cookies.issued_after(cookie) < host.calls[Int(call)].slices.size
+
+    apply(edit host, action)
+  }
+
+  host.resume(guest, call, cookie, budget) is :refused(_)
+}
+
+// Whatever happens after a request is preempted, its cookie resumes nothing else, for nobody else.
+pub fn cookie_is_only_for_its_call(
+  edit host: Host,
+  request: Request,
+  budget: Size,
+  later: [Action],
+  guest: GuestId,
+  other: CallId,
+) -> Bool {
+  claim result
+
+  call = host.submit(request)
+  :preempted(cookie) = host.start(call, budget) else return true
+  for action in later { apply(edit host, action) }
+
+  (guest == request.guest and other == call)
+    or host.resume(guest, other, cookie, budget) is :refused(_)
+}
+
+// Once a call has ended, no cookie resumes it, and its list of changes is final.
+pub fn ended_call_stays_ended(
+  edit host: Host,
+  call: CallId,
+  later: [Action],
+  guest: GuestId,
+  cookie: Cookie,
+  budget: Size,
+) -> Bool {
+  require Int(call) < host.calls.size and host.calls[Int(call)].ending() is not none
+
+  spec before = old host.calls[Int(call)]
+  claim result
+  claim host.calls[Int(call)].changes == before.changes
+
+  for action in later {
+    invariant Int(call) < host.calls.size and host.calls[Int(call)].ending() == before.ending()
+    invariant host.calls[Int(call)].changes == before.changes
+
+    apply(edit host, action)
+  }
+
+  host.resume(guest, call, cookie, budget) is :refused(_)
+}
+
+// A guest that hands back each cookie gets just the range that it asked for, within one resumption
+// fewer than it has pages, however the host slices it. Returns the number of resumptions.
+pub fn guest_gets_its_range(edit host: Host, request: Request, budgets: [Size]) -> Int {
+  proved require request.fits(host.page_tables)
+  require budgets.size >= request.page_count
+
+  spec guest = Int(request.guest)
+  spec before = (old host.page_tables)[guest]
+  claim terminates
+  claim result < request.page_count
+  claim has_remapped(request, request.page_count, before, host.page_tables[guest])
+
+  call = host.submit(request)
+  var outcome = host.start(call, budgets[0]), resumptions = 0
+  while outcome is :preempted(cookie) {
+    spec current = host.calls[Int(call)]
+
+    invariant Int(call) < host.calls.size and guest < host.page_tables.size
+    invariant current.request == request and current.slices.size == resumptions + 1
+    invariant has_remapped(request, current.changes.size, before, host.page_tables[guest])
+    invariant match outcome {
+      :preempted(latest) => host.accepts(request.guest, call, latest)
+      else => current.changes.size == request.page_count
+    }
+
+    decreases request.page_count - resumptions
+
+    resumptions += 1
+    outcome = host.resume(request.guest, call, cookie, budgets[resumptions])
+  }
+
+  resumptions
+}
+
+// The request's first `done` pages have their new frames, and every other page is as it was.
+spec fn has_remapped(request: Request, done: Int, before: PageTable, after: PageTable) -> Bool {
+  after.size == before.size and every page, frame in after {
+    offset = page - request.first_page
+    if 0 <= offset < done { frame == request.first_frame + offset } else { frame == before[page] }
+  }
+}
