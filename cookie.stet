@@ -7,7 +7,7 @@ import ./request { GuestId }
 sealed Seal
 
 // A cookie only names a preemption. The host keeps the progress, so a cookie can't rewind a call.
-type Contents { host_key: u64, guest: GuestId, call: CallId, slice_count: Size }
+type Contents { host_key: Int, guest: GuestId, call: CallId, slice_count: Size }
 
 pub type Cookie = Seal<Contents>
 
@@ -22,7 +22,7 @@ pub type Reason =
   | already_started
 
 // A guest's attempt to resume a call, at the host that has this key.
-pub data Attempt { host_key: u64, guest: GuestId, call: CallId }
+pub data Attempt { host_key: Int, guest: GuestId, call: CallId }
 
 // Returns the cookie that lets `attempt` go on after its call's first `slice_count` slices.
 pub fn issue(attempt: Attempt, slice_count: Size) -> Cookie {

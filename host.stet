@@ -15,7 +15,7 @@ pub data Report { page_tables: List<PageTable>, calls: List<CallReport>, refusal
 
 // A Host holds its calls' progress, so it can't be dropped. End it with `shut_down`.
 pub type Host {
-  key: u64,
+  key: Int,
   pub readonly page_tables: List<PageTable>,
   pub readonly refusals: List<Refusal>,
   internal readonly calls: List<Call>,
@@ -27,7 +27,7 @@ pub type Host {
 
 // Makes a host with one guest for each page table. It refuses the cookies of any host with another
 // key, so keep the key from the guests, or one could get a matching cookie from a host of its own.
-pub fn Host.new(key: u64, take page_tables: List<PageTable>) -> Host {
+pub fn Host.new(key: Int, take page_tables: List<PageTable>) -> Host {
   claim result.page_tables == old page_tables
   claim result.calls.is_empty() and result.refusals.is_empty()
 

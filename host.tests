@@ -1,6 +1,6 @@
 const three_pages = Request { first_page: 0, page_count: 3, first_frame: 70 }
 
-fn two_guests(key: u64 = 1) -> Host { Host.new(key, [[10, 11, 12], [20, 21, 22]]) }
+fn two_guests(key: Int = 1) -> Host { Host.new(key, [[10, 11, 12], [20, 21, 22]]) }
 
 fn cookie_in(outcome: Outcome) -> Cookie {
   :preempted(cookie) = outcome else panic("the call should have been preempted")
@@ -80,7 +80,7 @@ test "a request that runs off the table is rejected before it changes anything" 
 }
 
 // Returns the cookie from the first slice of call 0, on a host that's then thrown away.
-fn cookie_from_elsewhere(key: u64) -> Cookie {
+fn cookie_from_elsewhere(key: Int) -> Cookie {
   var host = two_guests(key)
   cookie = cookie_in(host.start(host.submit(three_pages), budget: 1))
   _ = host.shut_down()
