@@ -1,0 +1,58 @@
+#!/bin/sh
+# A program that imports the package mustn't build if it reads or forges a cookie, writes to a page
+# table behind the host's back, or forgets a host's calls.
+set -e
+
+package=$PWD
+project=$(mktemp -d)
+trap 'rm -rf "$project"' EXIT
+cd "$project"
+head -n 1 "$package/package.stet" > package.stet
+mkdir src
+
+# Writes a program that runs the line $1 while it holds a cookie.
+write_program() {
+  cat > src/main.stet <<END
+import local/hypercall { Host, Request }
+import local/hypercall/cookie as cookies
+
+fn main() {
+  var host = Host.new(key: 1, [[10, 11]])
+  call = host.submit(Request { first_page: 0, page_count: 2, first_frame: 70 })
+  if host.start(call, budget: 1) is :preempted(cookie) {
+    $1
+    _ = host.resume(guest: 0, call, cookie, budget: 1)
+  }
+
+  Console.print("{host.shut_down().page_tables}")
+}
+END
+}
+
+# Expects the error code $1 from a program with the line $2.
+refuses() {
+  write_program "$2"
+  if stet build --dev -o program > log 2>&1 || ! grep -q "error: $1:" log; then
+    echo "expected the error $1 for: $2"
+    cat log
+    exit 1
+  fi
+}
+
+write_program ''
+stet add "$package" local/hypercall > /dev/null
+
+# Without a misuse, the same program works.
+stet build --dev -o program > /dev/null
+test "$(./program)" = '[[70, 71]]'
+
+refuses unknown-member '_ = cookie.slice_count'
+refuses not-public '_ = reveal cookie'
+refuses not-printable 'Console.print("{cookie}")'
+refuses not-comparable '_ = cookie == cookie'
+refuses type-mismatch '_ = hypercall.Cookie(1)'
+refuses not-listed '_ = cookies.issue(cookies.Attempt { host_key: 1, guest: 0, call }, 1)'
+refuses private-field '_ = host.key'
+refuses private-field '_ = host.calls.size'
+refuses private-field 'host.page_tables[0][0] = 10'
+refuses not-finished 'if host.refusals.is_empty() { return }'
