@@ -13,3 +13,11 @@
 5. Each slice does at least one page, so a request for n pages finishes within n - 1 resumptions.
 6. A guest can't read or forge a cookie.
 7. No preempted call is forgotten. Each is reported as finished or abandoned.
+
+## Other rules
+- A page table has no holes and never changes size. Several pages may map to one frame, even across guests.
+- A page that already has the requested frame still counts as remapped, and is listed as a change.
+- An abandoned call isn't rolled back.
+- A refused attempt doesn't use up the cookie, so a thief can't stop its owner from resuming.
+- A request is checked when it starts, so one that never starts is reported as abandoned, even if it's invalid.
+- Two hosts with the same key can't tell their cookies apart if the guest, the call and the number of slices match. The call still goes on from its own progress. A cookie that names a slice that never ran on this host is refused as `:other_host`.

@@ -1,4 +1,5 @@
-// Simulates long page-remapping hypercalls that the host preempts partway.
+// Simulates long page-remapping hypercalls that the host preempts partway. Declare a Scenario and
+// run it, or drive a Host from your own guest code. README.md has an example of each.
 
 pub module
 
