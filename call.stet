@@ -60,6 +60,7 @@ pub fn Call.run_slice(edit self, edit page_table: PageTable, budget: Size) {
     pages_left = @request.page_count - @changes.size
     page_count = min(max(budget, 1), pages_left)
     for _ in 0..page_count {
+      // The table and the list of changes stay in step, one page at a time.
       invariant wrote_only(@request, @changes, (old @changes).size, old page_table, page_table)
 
       page = progress.next_page

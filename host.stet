@@ -128,7 +128,6 @@ pub fn Host.shut_down(take self) -> Report {
   var reports = List<CallReport>()
   for at, call in take all_calls {
     invariant reports.size == at
-    invariant every i, report in reports { report.describes((old @calls)[i]) }
 
     reports.push(call.into_report())
   }

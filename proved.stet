@@ -35,8 +35,9 @@ pub fn cookie_works_once(
 
   if host.resume(guest, call, cookie, budget) is :refused(_) { return true }
   for action in later {
+    // The call has gone past the slice that the cookie names, and it never goes back.
     invariant Int(call) < host.calls.size
-    invariant cookies.issued_after(cookie) < host.calls[Int(call)].slices.size
+      and cookies.issued_after(cookie) < host.calls[Int(call)].slices.size
 
     apply(edit host, action)
   }
@@ -105,7 +106,6 @@ pub fn guest_gets_its_range(edit host: Host, request: Request, budgets: [Size]) 
   while outcome is :preempted(cookie) {
     spec current = host.calls[Int(call)]
 
-    invariant Int(call) < host.calls.size and guest < host.page_tables.size
     invariant current.request == request and current.slices.size == resumptions + 1
     invariant has_remapped(request, current.changes.size, before, host.page_tables[guest])
     invariant match outcome {

@@ -107,12 +107,7 @@ fn Player.new(page_tables: [PageTable], batch: [Request]) -> Player {
 
   // No cookie enters or leaves a scenario, so any key will do.
   var host = Host.new(key: 0, copy page_tables)
-  for at, request in batch {
-    invariant host.page_tables == page_tables and host.calls.size == at
-    invariant every i, call in host.calls { call.request == batch[i] and call.is_queued() }
-
-    _ = host.submit(request)
-  }
+  for request in batch { _ = host.submit(request) }
 
   Player { host, issued: List.filled_by(batch.size, _ => List<Cookie>()) }
 }
@@ -155,7 +150,6 @@ fn Player.finish(edit self, call: CallId, budget: Size) {
   claim @follows(old self, []) and @host.calls[Int(call)].ending() is not none
 
   while @host.calls[Int(call)].ending() is none {
-    invariant @follows(old self, [])
     decreases slices_left(@host.calls[Int(call)])
 
     @run_slice(call, budget)
