@@ -28,7 +28,7 @@ pub type Host {
 // Makes a host with one guest for each page table. It refuses the cookies of any host with another
 // key, so keep the key from the guests, or one could get a matching cookie from a host of its own.
 pub fn Host.new(key: Int, take page_tables: List<PageTable>) -> Host {
-  claim result.page_tables == old page_tables
+  claim result.key == key and result.page_tables == old page_tables
   claim result.calls.is_empty() and result.refusals.is_empty()
 
   Host { key, page_tables, refusals: [], calls: [] }

@@ -95,6 +95,18 @@ test "a guest can't get a working cookie from a host of its own" {
   expect host.shut_down().calls[0].slices == [1]
 }
 
+test "every bit of a host's key counts" {
+  var host = two_guests(key: 1)
+  call = host.submit(three_pages)
+  _ = host.start(call, budget: 1)
+  for bit in 0..64 {
+    cookie = cookie_from_elsewhere(key: 1 ^ (1 <<% bit))
+    expect host.resume(0, call, cookie, budget: 1) is :refused(:other_host)
+  }
+
+  expect host.shut_down().calls[0].slices == [1]
+}
+
 test "even with the same key, a cookie can't name a preemption that didn't happen" {
   cookie = cookie_from_elsewhere(key: 1)
   var host = two_guests(key: 1)

@@ -3,7 +3,7 @@
 
 import ./call as calls { CallId }
 import ./cookie as cookies { Cookie }
-import ./host as hosts { Host }
+import ./host as hosts { Host, Outcome }
 import ./request as requests { GuestId, PageTable, Request }
 
 // Everything that can be done to a Host, with any cookie at all.
@@ -13,13 +13,16 @@ pub type Action =
   | resume(GuestId, CallId, Cookie, Size)
   | abandon(CallId)
 
-fn apply(edit host: Host, action: Action) {
+// Returns what the guest gets back, if the action is a hypercall.
+fn apply(edit host: Host, action: Action) -> Outcome? {
   match action {
     :submit(request) => _ = host.submit(request)
-    :start(call, budget) => _ = host.start(call, budget)
-    :resume(guest, call, cookie, budget) => _ = host.resume(guest, call, cookie, budget)
+    :start(call, budget) => return host.start(call, budget)
+    :resume(guest, call, cookie, budget) => return host.resume(guest, call, cookie, budget)
     :abandon(call) => host.abandon(call)
   }
+
+  none
 }
 
 // A cookie that has resumed its call never does so again, whatever happens in between.
@@ -39,7 +42,7 @@ pub fn cookie_works_once(
     invariant Int(call) < host.calls.size
       and cookies.issued_after(cookie) < host.calls[Int(call)].slices.size
 
-    apply(edit host, action)
+    _ = apply(edit host, action)
   }
 
   host.resume(guest, call, cookie, budget) is :refused(_)
@@ -58,10 +61,38 @@ pub fn cookie_is_only_for_its_call(
 
   call = host.submit(request)
   :preempted(cookie) = host.start(call, budget) else return true
-  for action in later { apply(edit host, action) }
+  for action in later { _ = apply(edit host, action) }
 
   (guest == request.guest and other == call)
     or host.resume(guest, other, cookie, budget) is :refused(_)
+}
+
+// A host refuses the cookie that a host with another key has just returned, whatever each of them
+// has done since it was made.
+pub fn cookie_is_only_for_its_host(
+  keys: (Int, Int),
+  page_tables: (List<PageTable>, List<PageTable>),
+  earlier: (List<Action>, List<Action>),
+  issuing: Action,
+  guest: GuestId,
+  call: CallId,
+  budget: Size,
+) -> Bool {
+  require keys.0 != keys.1
+
+  claim result
+
+  var issuer = Host.new(keys.0, page_tables.0)
+  for action in earlier.0 { _ = apply(edit issuer, action) }
+  outcome = apply(edit issuer, issuing)
+  _ = issuer.shut_down()
+  some(:preempted(cookie)) = outcome else return true
+
+  var host = Host.new(keys.1, page_tables.1)
+  for action in earlier.1 { _ = apply(edit host, action) }
+  is_refused = host.resume(guest, call, cookie, budget) is :refused(_)
+  _ = host.shut_down()
+  is_refused
 }
 
 // Once a call has ended, no cookie resumes it, and its list of changes is final.
@@ -83,7 +114,7 @@ pub fn ended_call_stays_ended(
     invariant Int(call) < host.calls.size and host.calls[Int(call)].ending() == before.ending()
     invariant host.calls[Int(call)].changes == before.changes
 
-    apply(edit host, action)
+    _ = apply(edit host, action)
   }
 
   host.resume(guest, call, cookie, budget) is :refused(_)
