@@ -35,22 +35,22 @@ pub fn issue(attempt: Attempt, slice_count: Size) -> Cookie {
 // Returns none if the cookie may resume its call, which is one of `known_calls`.
 pub fn refusal(cookie: Cookie, attempt: Attempt, known_calls: [Call]) -> Reason? {
   claim (result is none) == is_current(cookie, attempt, known_calls)
-  claim if result is some(reason) { is_true_reason(reason, cookie, attempt, known_calls) }
+  claim result == first_true_reason(cookie, attempt, known_calls)
 
   contents = contents_of(cookie)
   if contents.host_key != attempt.host_key { return :other_host }
-  if contents.guest != attempt.guest { return :other_guest }
-  if contents.call != attempt.call { return :other_request }
 
   // Two hosts can be given the same key, so the cookie may still name a preemption that never
   // happened here.
-  index = Int(attempt.call)
+  index = Int(contents.call)
   if index >= known_calls.size { return :other_host }
   call = known_calls[index]
   if call.request.guest != contents.guest or not 0 < contents.slice_count <= call.slices.size {
     return :other_host
   }
 
+  if contents.guest != attempt.guest { return :other_guest }
+  if contents.call != attempt.call { return :other_request }
   if call.ending() is some(:finished) { return :call_finished }
   if call.ending() is some(:abandoned) { return :call_abandoned }
   if contents.slice_count < call.slices.size { return :stale_cookie }
@@ -83,7 +83,20 @@ spec fn could_be_from(cookie: Cookie, known_calls: [Call]) -> Bool {
     and 0 < issued_after(cookie) <= known_calls[index].slices.size
 }
 
-pub spec fn is_true_reason(
+// The reasons are tried in the order that README.md lists them.
+pub spec fn first_true_reason(cookie: Cookie, attempt: Attempt, known_calls: [Call]) -> Reason? {
+  in_order: [Reason] = [
+    :other_host,
+    :other_guest,
+    :other_request,
+    :call_finished,
+    :call_abandoned,
+    :stale_cookie,
+  ]
+  in_order.first_where(reason => is_true_reason(reason, cookie, attempt, known_calls))
+}
+
+spec fn is_true_reason(
   reason: Reason,
   cookie: Cookie,
   attempt: Attempt,

@@ -94,7 +94,7 @@ pub fn Host.resume(
   }
 
   claim if result is :refused(reason) {
-    cookies.is_true_reason(reason, cookie, Attempt { host_key: @key, guest, call }, @calls)
+    reason == cookies.first_true_reason(cookie, Attempt { host_key: @key, guest, call }, @calls)
   }
 
   // Whatever cookie a guest holds, it can't change another guest's pages.

@@ -116,3 +116,30 @@ test "even with the same key, a cookie can't name a preemption that didn't happe
   expect host.resume(0, call, cookie, budget: 1) is :refused(:other_host)
   expect host.shut_down().page_tables[0] == [10, 11, 12]
 }
+
+test "another host's cookie is refused as that, whatever else is wrong with it" {
+  var host = two_guests(key: 1)
+  call = host.submit(three_pages)
+  cookie = cookie_from_elsewhere(key: each(1, 2))
+  expect host.resume(each(0, 1), each(call, 99), cookie, budget: 1) is :refused(:other_host)
+
+  // From here on, the host has run the slice that the cookie names, so only the key tells.
+  _ = host.start(call, budget: each(1, 3))
+  foreign = cookie_from_elsewhere(key: 2)
+  expect host.resume(each(0, 1), each(call, 99), foreign, budget: 1) is :refused(:other_host)
+  _ = host.shut_down()
+}
+
+test "a used cookie of a call that has ended is refused for the first reason that applies" {
+  var host = two_guests()
+  call = host.submit(three_pages)
+  used = cookie_in(host.start(call, budget: 1))
+  (budget, reason) = each((2, Reason.call_finished), (1, Reason.call_abandoned))
+  _ = host.resume(0, call, used, budget)
+  host.abandon(call)
+
+  expect host.resume(1, 99, used, budget: 1) is :refused(:other_guest)
+  expect host.resume(0, 99, used, budget: 1) is :refused(:other_request)
+  expect host.resume(0, call, used, budget: 1) is :refused(given) and given == reason
+  _ = host.shut_down()
+}
