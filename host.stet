@@ -59,6 +59,12 @@ pub fn Host.start(edit self, call: CallId, budget: Size) -> Outcome {
     result is :rejected(rejection) and @ended(old self, call, :rejected(rejection))
   }
 
+  claim if result is :refused(reason) {
+    reason == if before.ending() is some(:abandoned) { :call_abandoned } else { :already_started }
+  }
+
+  claim if result is :rejected(rejection) { rejection == before.request.first_fault(@page_tables) }
+
   index = Int(call)
   request = @calls[index].request
   if not @calls[index].is_queued() {

@@ -79,6 +79,28 @@ test "a request that runs off the table is rejected before it changes anything" 
   expect report.page_tables[0] == [10, 11, 12]
 }
 
+test "a rejected call can't be started again, even after its guest gives up on it" {
+  var host = two_guests()
+  call = host.submit(Request { ..three_pages, guest: 5 })
+  expect host.start(call, budget: 1) is :rejected(:unknown_guest)
+  if each(false, true) { host.abandon(call) }
+  expect host.start(call, budget: 1) is :refused(:already_started)
+
+  report = host.shut_down()
+  expect report.calls[0].ending == :rejected(:unknown_guest)
+  expect report.refusals == [Refusal { guest: 5, call, reason: :already_started }]
+}
+
+test "a call that's abandoned before it starts never runs, and is never checked" {
+  var host = two_guests()
+  call = host.submit(Request { ..three_pages, first_page: each(0, 1) })
+  host.abandon(call)
+  expect host.start(call, budget: 1) is :refused(:call_abandoned)
+
+  report = host.shut_down()
+  expect report.calls[0].ending == :abandoned and report.page_tables[0] == [10, 11, 12]
+}
+
 // Returns the cookie from the first slice of call 0, on a host that's then thrown away.
 fn cookie_from_elsewhere(key: Int) -> Cookie {
   var host = two_guests(key)

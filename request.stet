@@ -28,9 +28,25 @@ pub spec fn Request.fits_table(self, table_size: Int) -> Bool {
     and @first_frame + @page_count - 1 <= Frame.max_value()
 }
 
+// Why a request doesn't fit. The reasons are tried in the order that README.md lists them.
+pub spec fn Request.first_fault(self, tables: [PageTable]) -> Rejection? {
+  if Int(@guest) >= tables.size {
+    :unknown_guest
+  } else if @page_count == 0 {
+    :no_pages
+  } else if @first_page + @page_count - 1 >= tables[Int(@guest)].size {
+    :pages_out_of_range
+  } else if @first_frame + @page_count - 1 > Frame.max_value() {
+    :frames_out_of_range
+  } else {
+    none
+  }
+}
+
 // The whole range is checked before the first slice, so that a request never fails partway.
 internal fn Request.rejection(self, tables: [PageTable]) -> Rejection? {
   claim (result is none) == @fits(tables)
+  claim result == @first_fault(tables)
 
   page_table = tables.get(Int(@guest)) else return :unknown_guest
   if @page_count == 0 { return :no_pages }

@@ -12,3 +12,10 @@ test "a request has to name pages and frames that exist" {
   expect rejection_of(Request { ..whole, first_frame: Frame.max_value() - 1 })
     == :frames_out_of_range
 }
+
+test "a request that's wrong in several ways is rejected for the first" {
+  all_wrong = Request { guest: 2, first_page: 9, page_count: 2, first_frame: Frame.max_value() }
+  expect rejection_of(Request { ..all_wrong, page_count: each(0, 2) }) == :unknown_guest
+  expect rejection_of(Request { ..all_wrong, guest: 0, page_count: 0 }) == :no_pages
+  expect rejection_of(Request { ..all_wrong, guest: 0 }) == :pages_out_of_range
+}
