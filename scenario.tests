@@ -1,5 +1,6 @@
 import ./cookie { Reason }
 import ./host { Refusal }
+import ./request { Frame }
 
 const five_pages = Request { first_page: 0, page_count: 5, first_frame: 70 }
 const one_request = Scenario { page_tables: [[10, 11, 12, 13, 14]], requests: [five_pages] }
@@ -14,6 +15,26 @@ test "the schedule sets the first slices, and the default budget the rest" {
   report = Scenario { ..one_request, schedule: [:run(0, 0), :run(0, 1)], default_budget: 2 }.run()
   expect report.calls[0].slices == [1, 1, 2, 1]
   expect report.calls[0].changes.map(change => change.page) == [0, 1, 2, 3, 4]
+}
+
+const long_request = Scenario {
+  page_tables: [List.filled(10_000, Frame(0))],
+  requests: [Request { ..five_pages, page_count: 10_000 }],
+}
+
+test "large budgets are kept to the page" {
+  report = Scenario {
+    ..long_request,
+    schedule: [:run(0, 4097), :replay(Replay { guest: 0, call: 0, cookie_from: 0, budget: 1025 })],
+    default_budget: 2049,
+  }.run()
+
+  expect report.calls[0].slices == [4097, 1025, 2049, 2049, 780]
+}
+
+test "with no default budget, even a long request isn't preempted again" {
+  expect long_request.run().calls[0].slices == [10_000]
+  expect Scenario { ..long_request, schedule: [:run(0, 1)] }.run().calls[0].slices == [1, 9999]
 }
 
 test "a resumed request doesn't undo one that ran while it was preempted" {
@@ -75,6 +96,17 @@ test "a second guest's replay is refused, and neither guest's call is disturbed"
 
   expect report.calls.map(call => call.slices) == [[2, 3], [1, 2]]
   expect report.page_tables == [[70, 71, 72, 73, 74], [90, 91, 92, 23, 24]]
+}
+
+test "a third guest's call is applied, and a replay by a guest with no table is refused" {
+  report = Scenario {
+    page_tables: [[10], [20], [30, 31, 32]],
+    requests: [Request { guest: 2, first_page: 1, page_count: 2, first_frame: 70 }],
+    schedule: [:run(0, 1), :replay(Replay { guest: 1000, call: 0, cookie_from: 0 })],
+  }.run()
+
+  expect report.refusals == [Refusal { guest: 1000, call: 0, reason: :other_guest }]
+  expect report.page_tables == [[10], [20], [30, 70, 71]]
 }
 
 const own_cookie = Replay { guest: 0, call: 0, cookie_from: 0 }

@@ -5,6 +5,7 @@ import hypercall {
   BadStep, CallId, CallReport, Change, Ending, Frame, GuestId, PageTable, Problem, Reason, Refusal,
   Rejection, Replay, Report, Request, Scenario, Step,
 }
+import random { Rng }
 
 type ModelCall {
   request: Request,
@@ -110,7 +111,7 @@ fn Model.finish(edit self, budget: Size) -> Report {
   Report { page_tables: @tables, calls, refusals: @refusals }
 }
 
-const tables: List<PageTable> = [[10, 11, 12, 13, 14, 15, 16, 17], [20, 21, 22, 23, 24, 25]]
+const two_guests: List<PageTable> = [[10, 11, 12, 13, 14, 15, 16, 17], [20, 21, 22, 23, 24, 25]]
 
 fn bad_step_in(scenario: Scenario) -> BadStep? {
   _ = scenario.run() catch bad_step { return bad_step }
@@ -119,7 +120,7 @@ fn bad_step_in(scenario: Scenario) -> BadStep? {
 
 // A step that the model can't play has to be the package's mistake too. It's then left out, so that
 // the rest of the schedule is still tried.
-fn compare(take requests: List<Request>, steps: [Step], default_budget: Size) {
+fn compare(tables: List<PageTable>, requests: List<Request>, steps: [Step], default_budget: Size) {
   var model = Model { tables, calls: requests.map(request => ModelCall { request }) }
   var scenario = Scenario { page_tables: tables, requests, default_budget }
   for step in steps {
@@ -161,7 +162,7 @@ fn Move.step(self) -> Step {
 }
 
 test "any batch agrees with the model" (drafts: List<Draft>, moves: List<Move>, budget: UpTo7) {
-  compare(drafts.map(draft => draft.request()), moves.map(move => move.step()), budget)
+  compare(two_guests, drafts.map(draft => draft.request()), moves.map(move => move.step()), budget)
 }
 
 // Generated schedules seldom present a call's own cookie, so this tries every short one.
@@ -184,7 +185,49 @@ test "every schedule of three steps agrees with the model" {
 
   for first in steps {
     for second in steps {
-      for third in steps { compare(requests, [first, second, third], 2) }
+      for third in steps { compare(two_guests, requests, [first, second, third], 2) }
     }
   }
+}
+
+// Returns a number below `limit`, which is about as likely to be in the thousands as in the tens.
+fn any_scale(edit rng: Rng, limit: Int) -> Size { rng.below(limit) >> rng.below(12) }
+
+// Most of these requests fit, and the busy guests are few, so that their requests overlap.
+fn random_request(edit rng: Rng, tables: [PageTable], busy: [Size]) -> Request {
+  guest = busy[rng.below(busy.size)]
+  first_page = any_scale(edit rng, tables[guest].size)
+  page_count = 1 + rng.below(tables[guest].size - first_page + 1)
+  Request { guest: GuestId(guest), first_page, page_count, first_frame: u64(rng.below(1 << 40)) }
+}
+
+fn random_step(edit rng: Rng, requests: [Request]) -> Step {
+  index = rng.below(requests.size)
+  call = CallId(index)
+  budget = any_scale(edit rng, 2000)
+  own = Replay { guest: requests[index].guest, call, cookie_from: call, budget }
+  match rng.below(12) {
+    0 => :drop(call)
+    1 | 2 => :replay(own)
+    3 => :replay(Replay { ..own, cookie_index: rng.below(4) })
+    4 | 5 => :replay(Replay { ..own, guest: GuestId(any_scale(edit rng, 1000)) })
+    6 => :replay(Replay { ..own, call: CallId(rng.below(requests.size)) })
+    else => :run(call, budget)
+  }
+}
+
+// Generated values stay small, so this draws its own guests, tables and budgets.
+test "scenarios with many guests, long requests and large budgets agree with the model" (
+  seed: u64,
+) {
+  var rng = random.new(seed)
+  var tables = List.filled_by(1 + rng.below(300), guest => List.filled(1, Frame(guest)))
+  busy: List<Size> = List.filled_by(3, _ => rng.below(tables.size))
+  for guest in busy {
+    tables[guest] = List.filled_by(1 + rng.below(1500), page => Frame(guest * 10_000 + page))
+  }
+
+  requests = List.filled_by(1 + rng.below(6), _ => random_request(edit rng, tables, busy))
+  steps = List.filled_by(rng.below(24), _ => random_step(edit rng, requests))
+  compare(tables, requests, steps, any_scale(edit rng, 2000))
 }
