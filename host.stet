@@ -2,6 +2,7 @@
 
 import ./call as calls { Call, CallId, CallReport, Ending }
 import ./cookie as cookies { Attempt, Cookie, Reason }
+import ./remapped { Remapped, accounts_for }
 import ./request as requests { GuestId, PageTable, Rejection, Request }
 
 // What the guest gets back from a hypercall.
@@ -19,19 +20,24 @@ pub type Host {
   pub readonly page_tables: List<PageTable>,
   pub readonly refusals: List<Refusal>,
   internal readonly calls: List<Call>,
+  internal readonly first_tables: ProofOnly<List<PageTable>>,
 }
   claim every call in @calls { call.slices.is_empty() or call.request.fits(@page_tables) }
   claim every call in @calls {
     if call.ending() is some(:rejected(_)) { not call.request.fits(@page_tables) }
   }
 
+  // However the calls take turns or overlap, their changes account for every page.
+  claim accounts_for(remapped_by(@calls), @first_tables, @page_tables)
+
 // Makes a host with one guest for each page table. It refuses the cookies of any host with another
 // key, so keep the key from the guests, or one could get a matching cookie from a host of its own.
 pub fn Host.new(key: Int, take page_tables: List<PageTable>) -> Host {
   claim result.key == key and result.page_tables == old page_tables
+  claim result.first_tables == old page_tables
   claim result.calls.is_empty() and result.refusals.is_empty()
 
-  Host { key, page_tables, refusals: [], calls: [] }
+  Host { key, first_tables: proof_only(page_tables), page_tables, refusals: [], calls: [] }
 }
 
 // Queues a request without running any of it. Ids count up from 0.
@@ -129,8 +135,9 @@ pub fn Host.shut_down(take self) -> Report {
   claim result.page_tables == old @page_tables and result.refusals == old @refusals
   claim result.calls.size == old @calls.size
   claim every i, report in result.calls { report.describes((old @calls)[i]) }
+  claim result.accounts_for(old @first_tables)
 
-  Host { key: _, page_tables, refusals, calls: all_calls } = take self
+  Host { key: _, page_tables, refusals, calls: all_calls, first_tables: _ } = take self
   var reports = List<CallReport>()
   for at, call in take all_calls {
     invariant reports.size == at
@@ -157,6 +164,16 @@ fn Host.run_slice(edit self, id: CallId, budget: Size) -> Outcome {
   call.run_slice(edit @page_tables[Int(guest)], budget)
   if call.ending() is some(:finished) { return :finished }
   :preempted(cookies.issue(Attempt { host_key: @key, guest, call: id }, call.slices.size))
+}
+
+spec fn remapped_by(all_calls: [Call]) -> [Remapped] {
+  all_calls.map(call => Remapped { guest: call.request.guest, changes: call.changes })
+}
+
+// The report's changes are what turned `first_tables` into its page tables.
+pub spec fn Report.accounts_for(self, first_tables: [PageTable]) -> Bool {
+  listed = @calls.map(call => Remapped { guest: call.request.guest, changes: call.changes })
+  accounts_for(listed, first_tables, @page_tables)
 }
 
 // Whether this guest can resume this call with this cookie.

@@ -3,7 +3,7 @@
 
 import ./call as calls { CallId }
 import ./cookie as cookies { Cookie }
-import ./host as hosts { Host, Outcome }
+import ./host as hosts { Host, Outcome, Report }
 import ./request as requests { GuestId, PageTable, Request }
 
 // Everything that can be done to a Host, with any cookie at all.
@@ -118,6 +118,19 @@ pub fn ended_call_stays_ended(
   }
 
   host.resume(guest, call, cookie, budget) is :refused(_)
+}
+
+// Whatever is done to a host, its report's changes account for the tables that it ends with.
+pub fn report_accounts_for_tables(
+  key: Int,
+  page_tables: List<PageTable>,
+  actions: [Action],
+) -> Report {
+  claim result.accounts_for(page_tables)
+
+  var host = Host.new(key, page_tables)
+  for action in actions { _ = apply(edit host, action) }
+  host.shut_down()
 }
 
 // A guest that hands back each cookie gets just the range that it asked for, within one resumption

@@ -3,6 +3,7 @@
 import ./call as calls { Call, CallId }
 import ./cookie as cookies { Cookie }
 import ./host as hosts { Host, Outcome, Report }
+import ./remapped { have_same_sizes }
 import ./request as requests { GuestId, PageTable, Request }
 
 // A guest's id is its position in `page_tables`, and a call's is its position in `requests`. After
@@ -67,6 +68,9 @@ pub fn Scenario.run(self) -> Report fails BadStep {
     }
   }
 
+  // No listed change is missing from the tables, and no page has changed without being listed.
+  claim if succeeds { result.accounts_for(@page_tables) }
+
   var player = Player.new(@page_tables, @requests)
   for index, step in @schedule {
     invariant player.is_playing(self, @schedule[..index])
@@ -103,6 +107,7 @@ type Player { host: Host, issued: List<List<Cookie>> }
 
 fn Player.new(page_tables: [PageTable], batch: [Request]) -> Player {
   claim result.host.page_tables == page_tables and result.host.calls.size == batch.size
+  claim result.host.first_tables == page_tables
   claim every i, call in result.host.calls { call.request == batch[i] and call.is_queued() }
 
   // No cookie enters or leaves a scenario, so any key will do.
@@ -183,13 +188,10 @@ spec fn slices_left(call: Call) -> Int {
   if call.ending() is none { call.request.page_count - call.changes.size + 1 } else { 0 }
 }
 
-spec fn have_same_sizes(a: [PageTable], b: [PageTable]) -> Bool {
-  a.size == b.size and every guest, page_table in a { page_table.size == b[guest].size }
-}
-
 // The host has the scenario's guests and requests, and has abandoned just what `played` drops.
 spec fn Player.is_playing(self, scenario: Scenario, played: [Step]) -> Bool {
   have_same_sizes(@host.page_tables, scenario.page_tables)
+    and @host.first_tables == scenario.page_tables
     and @host.calls.size == scenario.requests.size
     and every i, call in @host.calls {
       call.request == scenario.requests[i] and is_abandoned(call) == drops(played, i)
@@ -199,6 +201,7 @@ spec fn Player.is_playing(self, scenario: Scenario, played: [Step]) -> Bool {
 // Since `before`, no call has been reopened, and those that were abandoned are what `played` drops.
 spec fn Player.follows(self, before: Player, played: [Step]) -> Bool {
   have_same_sizes(@host.page_tables, before.host.page_tables)
+    and @host.first_tables == before.host.first_tables
     and @host.calls.size == before.host.calls.size
     and every i, call in @host.calls {
       earlier = before.host.calls[i]
