@@ -181,6 +181,12 @@ pub spec fn Host.accepts(self, guest: GuestId, call: CallId, cookie: Cookie) -> 
   cookies.is_current(cookie, Attempt { host_key: @key, guest, call }, @calls)
 }
 
+// Whether the cookie has this host's key, and was issued to this guest for this call.
+pub spec fn Host.is_issuer_of(self, cookie: Cookie, guest: GuestId, call: Int) -> Bool {
+  owner = cookies.issued_for(cookie)
+  owner.host_key == @key and owner.guest == guest and Int(owner.call) == call
+}
+
 // All that has happened since `before` is one slice of this call, which returned `outcome`.
 pub spec fn Host.ran_slice(self, before: Host, id: CallId, budget: Int, outcome: Outcome) -> Bool {
   index = Int(id)

@@ -2,6 +2,7 @@
 
 import ./call as calls { Call, CallId }
 import ./cookie as cookies { Cookie }
+import ./expected { Expected, ExpectedCall }
 import ./host as hosts { Host, Outcome, Report }
 import ./remapped { have_same_sizes }
 import ./request as requests { GuestId, PageTable, Request }
@@ -57,6 +58,15 @@ pub fn Scenario.run(self) -> Report fails BadStep {
     every i, call in result.calls { call.request == @requests[i] and call.is_sound() }
   }
 
+  // The report is exactly the expected one: its tables, slices, old frames, endings and refusals.
+  claim if succeeds { expected.at_end(self).is_reported(result) }
+
+  // It fails exactly when a step can't be played, and names the first.
+  claim if succeeds { @can_play_first(@schedule.size) }
+  claim if fails BadStep { step, problem } {
+    @can_play_first(step) and expected.problem_at(self, step) == problem
+  }
+
   // No schedule or replay keeps a valid request from finishing, unless its guest drops the cookie.
   claim if succeeds {
     every i, call in result.calls {
@@ -74,6 +84,7 @@ pub fn Scenario.run(self) -> Report fails BadStep {
   var player = Player.new(@page_tables, @requests)
   for index, step in @schedule {
     invariant player.is_playing(self, @schedule[..index])
+    invariant player.so_far() == expected.after_steps(self, index) and @can_play_first(index)
 
     player.play(step) catch problem {
       _ = player.host.shut_down()
@@ -81,8 +92,10 @@ pub fn Scenario.run(self) -> Report fails BadStep {
     }
   }
 
+  spec scheduled = player.so_far()
   for index in 0..@requests.size {
     invariant player.is_playing(self, @schedule)
+    invariant player.so_far() == scheduled.after_finishing_first(index, @default_budget)
     invariant every i in 0..index { player.host.calls[i].ending() is not none }
 
     player.finish(CallId(index), @default_budget)
@@ -94,6 +107,13 @@ pub fn Scenario.run(self) -> Report fails BadStep {
 // The host, and the cookies that each call has returned, oldest first.
 type Player { host: Host, issued: List<List<Cookie>> }
   claim @issued.size == @host.calls.size
+
+  // Each slice's cookie is kept, in order, apart from a slice that finished its call.
+  claim every i, call in @host.calls {
+    @issued[i].size == summary_of(call).cookie_count() and every n, cookie in @issued[i] {
+      @host.is_issuer_of(cookie, call.request.guest, i) and cookies.issued_after(cookie) == n + 1
+    }
+  }
 
   // Each open call can go on, whatever has been replayed.
   claim every i, call in @host.calls {
@@ -107,7 +127,7 @@ type Player { host: Host, issued: List<List<Cookie>> }
 
 fn Player.new(page_tables: [PageTable], batch: [Request]) -> Player {
   claim result.host.page_tables == page_tables and result.host.calls.size == batch.size
-  claim result.host.first_tables == page_tables
+  claim result.host.first_tables == page_tables and result.host.refusals.is_empty()
   claim every i, call in result.host.calls { call.request == batch[i] and call.is_queued() }
 
   // No cookie enters or leaves a scenario, so any key will do.
@@ -118,7 +138,13 @@ fn Player.new(page_tables: [PageTable], batch: [Request]) -> Player {
 }
 
 fn Player.play(edit self, step: Step) fails Problem {
+  spec before = (old self).so_far()
   claim if succeeds { @follows(old self, [step]) }
+  claim if succeeds {
+    before.problem(step) is none and @so_far() == before.after_step(step)
+  }
+
+  claim if fails Problem(problem) { before.problem(step) == problem }
 
   match step {
     :run(call, budget) => {
@@ -135,7 +161,14 @@ fn Player.play(edit self, step: Step) fails Problem {
 }
 
 fn Player.replay(edit self, replay: Replay) fails Problem {
+  spec before = (old self).so_far()
+  spec step = Step.replay(replay)
   claim @follows(old self, [])
+  claim if succeeds {
+    before.problem(step) is none and @so_far() == before.after_step(step)
+  }
+
+  claim if fails Problem(problem) { before.problem(step) == problem }
 
   if Int(replay.call) >= @issued.size { fail :unknown_call }
   issued = @issued.get(Int(replay.cookie_from)) else fail :unknown_call
@@ -152,9 +185,12 @@ fn Player.check_is_open(self, call: CallId) fails Problem {
 fn Player.finish(edit self, call: CallId, budget: Size) {
   proved require Int(call) < @host.calls.size
 
+  spec finished = (old self).so_far().after_finishing(Int(call), budget)
   claim @follows(old self, []) and @host.calls[Int(call)].ending() is not none
+  claim @so_far() == finished
 
   while @host.calls[Int(call)].ending() is none {
+    invariant @so_far().after_finishing(Int(call), budget) == finished
     decreases slices_left(@host.calls[Int(call)])
 
     @run_slice(call, budget)
@@ -166,6 +202,7 @@ fn Player.run_slice(edit self, call: CallId, budget: Size) {
   proved require Int(call) < @host.calls.size and @host.calls[Int(call)].ending() is none
 
   claim @follows(old self, [])
+  claim @so_far() == (old self).so_far().after_slice(Int(call), budget)
   claim slices_left(@host.calls[Int(call)]) < slices_left(old @host.calls[Int(call)])
 
   index = Int(call)
@@ -175,6 +212,28 @@ fn Player.run_slice(edit self, call: CallId, budget: Size) {
   }
 
   if outcome is :preempted(cookie) { @issued[index].push(cookie) }
+}
+
+spec fn Scenario.can_play_first(self, count: Int) -> Bool {
+  every position in 0..count { expected.problem_at(self, position) is none }
+}
+
+// What the host has done, in the form that expected.stet uses.
+spec fn Player.so_far(self) -> Expected {
+  Expected {
+    page_tables: @host.page_tables,
+    calls: @host.calls.map(call => summary_of(call)),
+    refusals: @host.refusals,
+  }
+}
+
+spec fn summary_of(call: Call) -> ExpectedCall {
+  ExpectedCall {
+    request: call.request,
+    ending: call.ending(),
+    slices: call.slices,
+    old_frames: call.changes.map(change => change.old_frame),
+  }
 }
 
 spec fn drops(steps: [Step], index: Int) -> Bool {
