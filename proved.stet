@@ -3,8 +3,10 @@
 
 import ./call as calls { CallId }
 import ./cookie as cookies { Cookie }
+import ./expected { Expected }
 import ./host as hosts { Host, Outcome, Report }
 import ./request as requests { GuestId, PageTable, Request }
+import ./scenario { BadStep, Scenario }
 
 // Everything that can be done to a Host, with any cookie at all.
 pub type Action =
@@ -164,6 +166,34 @@ pub fn guest_gets_its_range(edit host: Host, request: Request, budgets: [Size]) 
   }
 
   resumptions
+}
+
+// With no schedule and no default budget, no request is preempted, however long it is.
+pub fn nothing_is_preempted_by_default(page_tables: List<PageTable>, batch: List<Request>) -> Report
+    fails BadStep {
+  claim succeeds and every call in result.calls { call.slices.size <= 1 }
+
+  scenario = Scenario { page_tables, requests: batch }
+  proof each_runs_once(expected.after_steps(scenario, 0), batch.size, scenario.default_budget)
+  scenario.run()
+}
+
+// If the budget covers every request, finishing the first `count` calls takes a slice each at most.
+proof fn each_runs_once(queued: Expected, count: Int, budget: Int) {
+  require 0 <= count <= queued.calls.size
+  require every call in queued.calls {
+    call.slices.is_empty() and call.request.page_count <= budget
+  }
+
+  spec finished = queued.after_finishing_first(count, budget)
+  claim finished.calls.size == queued.calls.size and every i, call in finished.calls {
+    if i < count { call.slices.size <= 1 } else { call == queued.calls[i] }
+  }
+
+  if count > 0 {
+    each_runs_once(queued, count - 1, budget)
+    unfold queued.after_finishing_first(count - 1, budget).after_finishing(count - 1, budget) 2
+  }
 }
 
 // The request's first `done` pages have their new frames, and every other page is as it was.

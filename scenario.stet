@@ -3,7 +3,7 @@
 import ./call as calls { Call, CallId }
 import ./cookie as cookies { Cookie }
 import ./expected { Expected, ExpectedCall }
-import ./host as hosts { Host, Outcome, Report }
+import ./host as hosts { Host, Outcome, Refusal, Report }
 import ./remapped { have_same_sizes }
 import ./request as requests { GuestId, PageTable, Request }
 
@@ -81,10 +81,14 @@ pub fn Scenario.run(self) -> Report fails BadStep {
   // No listed change is missing from the tables, and no page has changed without being listed.
   claim if succeeds { result.accounts_for(@page_tables) }
 
+  // A stolen or misdirected cookie never goes unreported, and only a replay is ever refused.
+  claim if succeeds { @reports_misuse(@schedule, result.refusals) }
+
   var player = Player.new(@page_tables, @requests)
   for index, step in @schedule {
     invariant player.is_playing(self, @schedule[..index])
     invariant player.so_far() == expected.after_steps(self, index) and @can_play_first(index)
+    invariant @reports_misuse(@schedule[..index], player.host.refusals)
 
     player.play(step) catch problem {
       _ = player.host.shut_down()
@@ -96,6 +100,7 @@ pub fn Scenario.run(self) -> Report fails BadStep {
   for index in 0..@requests.size {
     invariant player.is_playing(self, @schedule)
     invariant player.so_far() == scheduled.after_finishing_first(index, @default_budget)
+    invariant player.host.refusals == scheduled.refusals
     invariant every i in 0..index { player.host.calls[i].ending() is not none }
 
     player.finish(CallId(index), @default_budget)
@@ -187,7 +192,7 @@ fn Player.finish(edit self, call: CallId, budget: Size) {
 
   spec finished = (old self).so_far().after_finishing(Int(call), budget)
   claim @follows(old self, []) and @host.calls[Int(call)].ending() is not none
-  claim @so_far() == finished
+  claim @so_far() == finished and @host.refusals == old @host.refusals
 
   while @host.calls[Int(call)].ending() is none {
     invariant @so_far().after_finishing(Int(call), budget) == finished
@@ -216,6 +221,22 @@ fn Player.run_slice(edit self, call: CallId, budget: Size) {
 
 spec fn Scenario.can_play_first(self, count: Int) -> Bool {
   every position in 0..count { expected.problem_at(self, position) is none }
+}
+
+// Each replay of another guest's or another call's cookie is among the refusals, and there are no
+// more refusals than replays.
+spec fn Scenario.reports_misuse(self, played: [Step], refusals: [Refusal]) -> Bool {
+  refusals.size <= played.count(step => step is :replay(_)) and every step in played {
+    if step is :replay(replay) and @is_misuse(replay) {
+      any refusal in refusals {
+        refusal.guest == replay.guest and refusal.call == replay.call
+      }
+    }
+  }
+}
+
+spec fn Scenario.is_misuse(self, replay: Replay) -> Bool {
+  replay.call != replay.cookie_from or @requests.get(Int(replay.cookie_from))?.guest != replay.guest
 }
 
 // What the host has done, in the form that expected.stet uses.
