@@ -1,6 +1,6 @@
 #!/bin/sh
-# A program that imports the package mustn't build if it reads or forges a cookie, writes to a page
-# table behind the host's back, or forgets a host's calls.
+# A program that imports the package mustn't build if it reads or forges a cookie, changes a page
+# table or the refusals behind the host's back, copies a host, or forgets a host's calls.
 set -e
 
 package=$PWD
@@ -13,6 +13,8 @@ mkdir src
 # Writes a program that runs the line $1 while it holds a cookie.
 write_program() {
   cat > src/main.stet <<END
+import bytes
+import json
 import local/hypercall { Host, Request }
 import local/hypercall/cookie as cookies
 
@@ -46,13 +48,24 @@ stet add "$package" local/hypercall > /dev/null
 stet build --dev -o program > /dev/null
 test "$(./program)" = '[[70, 71]]'
 
+# A debug print builds, and mustn't show what's in the cookie.
+write_program 'trace(cookie)'
+stet build --dev -o program > /dev/null
+./program 2>&1 | grep -q 'cookie = Seal$'
+
 refuses unknown-member '_ = cookie.slice_count'
 refuses not-public '_ = reveal cookie'
 refuses not-printable 'Console.print("{cookie}")'
 refuses not-comparable '_ = cookie == cookie'
+refuses unmet-trait '_ = json.encode(cookie)'
+refuses unmet-trait '_ = bytes.encode(cookie)'
+refuses unmet-trait '_ = bytes.try_decode<hypercall.Cookie>([])'
 refuses type-mismatch '_ = hypercall.Cookie(1)'
 refuses not-listed '_ = cookies.issue(cookies.Attempt { host_key: 1, guest: 0, call }, 1)'
 refuses private-field '_ = host.key'
 refuses private-field '_ = host.calls.size'
 refuses private-field 'host.page_tables[0][0] = 10'
+refuses private-field 'host.refusals.clear()'
+refuses unmet-trait '_ = (copy host).shut_down()'
+refuses not-finished 'host = Host.new(key: 1, [])'
 refuses not-finished 'if host.refusals.is_empty() { return }'
