@@ -139,11 +139,7 @@ pub fn Host.shut_down(take self) -> Report {
 
   Host { key: _, page_tables, refusals, calls: all_calls, first_tables: _ } = take self
   var reports = List<CallReport>()
-  for at, call in take all_calls {
-    invariant reports.size == at
-
-    reports.push(call.into_report())
-  }
+  for call in take all_calls { reports.push(call.into_report()) }
 
   Report { page_tables, calls: reports, refusals }
 }

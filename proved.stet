@@ -190,10 +190,7 @@ proof fn each_runs_once(queued: Expected, count: Int, budget: Int) {
     if i < count { call.slices.size <= 1 } else { call == queued.calls[i] }
   }
 
-  if count > 0 {
-    each_runs_once(queued, count - 1, budget)
-    unfold queued.after_finishing_first(count - 1, budget).after_finishing(count - 1, budget) 2
-  }
+  if count > 0 { each_runs_once(queued, count - 1, budget) }
 }
 
 // The request's first `done` pages have their new frames, and every other page is as it was.

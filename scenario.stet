@@ -100,7 +100,6 @@ pub fn Scenario.run(self) -> Report fails BadStep {
   for index in 0..@requests.size {
     invariant player.is_playing(self, @schedule)
     invariant player.so_far() == scheduled.after_finishing_first(index, @default_budget)
-    invariant player.host.refusals == scheduled.refusals
     invariant every i in 0..index { player.host.calls[i].ending() is not none }
 
     player.finish(CallId(index), @default_budget)
