@@ -13,11 +13,13 @@
 5. Each slice does at least one page, so a request for n pages finishes within n - 1 resumptions.
 6. A guest can't read or forge a cookie.
 7. No preempted call is forgotten. Each is reported as finished or abandoned.
+8. A report's page tables agree with its changes. No page changes without being listed, and no listed change is lost, unless a later one overwrites it.
+9. A host refuses every cookie from a host with another key.
 
 ## Other rules
 - A page table has no holes and never changes size. Several pages may map to one frame, even across guests.
 - A page that already has the requested frame still counts as remapped, and is listed as a change.
-- An abandoned call isn't rolled back.
+- An abandoned call isn't rolled back. Abandoning a call that has already finished or been rejected changes nothing.
 - A refused attempt doesn't use up the cookie, so a thief can't stop its owner from resuming.
 - A request is checked when it starts, so one that never starts is reported as abandoned, even if it's invalid.
-- Two hosts with the same key can't tell their cookies apart if the guest, the call and the number of slices match. The call still goes on from its own progress. A cookie that names a slice that never ran on this host is refused as `:other_host`.
+- Two hosts with the same key can't tell their cookies apart if the guest, the call and the number of slices match. The call still goes on from its own progress. A cookie that names a slice that never ran on this host is refused as `:other_host`, whichever guest presents it and for whichever call.
