@@ -139,6 +139,25 @@ test "even with the same key, a cookie can't name a preemption that didn't happe
   expect host.shut_down().page_tables[0] == [10, 11, 12]
 }
 
+test "even with the same key, a cookie can't resume a different request" {
+  cookie = cookie_from_elsewhere(key: 1)
+  var host = two_guests(key: 1)
+  call = host.submit(
+    each(
+      Request { ..three_pages, first_page: 1, page_count: 2 },
+      Request { ..three_pages, page_count: 2 },
+      Request { ..three_pages, first_frame: 90 },
+    )
+  )
+
+  own = cookie_in(host.start(call, budget: 1))
+  tables = host.page_tables
+  expect host.resume(0, call, cookie, budget: 9) is :refused(:other_host)
+  expect host.page_tables == tables
+  expect host.resume(0, call, own, budget: 9) is :finished
+  _ = host.shut_down()
+}
+
 test "another host's cookie is refused as that, whatever else is wrong with it" {
   var host = two_guests(key: 1)
   call = host.submit(three_pages)
