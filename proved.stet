@@ -97,6 +97,25 @@ pub fn cookie_is_only_for_its_host(
   is_refused
 }
 
+// A cookie only ever resumes the pages and frames that it was returned for, on any host, even one
+// with the same key.
+pub fn cookie_is_only_for_its_request(
+  edit issuer: Host,
+  issuing: Action,
+  edit host: Host,
+  guest: GuestId,
+  call: CallId,
+  budget: Size,
+) -> Bool {
+  claim result
+
+  some(:preempted(cookie)) = apply(edit issuer, issuing) else return true
+  (:start(preempted, _) | :resume(_, preempted, _, _)) = issuing else return true
+
+  host.resume(guest, call, cookie, budget) is :refused(_)
+    or host.calls[Int(call)].request == issuer.calls[Int(preempted)].request
+}
+
 // Once a call has ended, no cookie resumes it, and its list of changes is final.
 pub fn ended_call_stays_ended(
   edit host: Host,
