@@ -14,7 +14,7 @@
 6. A guest can't read or forge a cookie.
 7. No preempted call is forgotten. Each is reported as finished or abandoned.
 8. A report's page tables agree with its changes. No page changes without being listed, and no listed change is lost, unless a later one overwrites it.
-9. A host refuses every cookie from a host with another key.
+9. A host refuses every cookie from a host with another key, and whatever the keys, every cookie that was returned for a different guest, range of pages or range of frames.
 
 ## Other rules
 - A page table has no holes and never changes size. Several pages may map to one frame, even across guests.
@@ -22,4 +22,4 @@
 - An abandoned call isn't rolled back. Abandoning a call that has already finished or been rejected changes nothing.
 - A refused attempt doesn't use up the cookie, so a thief can't stop its owner from resuming.
 - A request is checked when it starts, so one that never starts is reported as abandoned, even if it's invalid.
-- Two hosts with the same key can't tell their cookies apart if the guest, the call and the number of slices match. The call still goes on from its own progress. A cookie that names a slice that never ran on this host is refused as `:other_host`, whichever guest presents it and for whichever call.
+- Two hosts with the same key can't tell their cookies apart if the call's position, its whole request and the number of slices match. The call still goes on from its own progress. A cookie that names a request or a slice that never ran at that position on this host is refused as `:other_host`, whichever guest presents it and for whichever call.

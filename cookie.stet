@@ -2,12 +2,13 @@
 // look inside a cookie, and the package's users can't import this one to make their own.
 
 import ./call as calls { Call, CallId }
-import ./request { GuestId }
+import ./request as requests { GuestId, Request }
 
 sealed Seal
 
 // A cookie only names a preemption. The host keeps the progress, so a cookie can't rewind a call.
-type Contents { host_key: Int, guest: GuestId, call: CallId, slice_count: Size }
+// It has the whole request, since the same CallId means another request on another host.
+type Contents { host_key: Int, call: CallId, request: Request, slice_count: Size }
 
 pub type Cookie = Seal<Contents>
 
@@ -24,12 +25,12 @@ pub type Reason =
 // A guest's attempt to resume a call, at the host that has this key.
 pub data Attempt { host_key: Int, guest: GuestId, call: CallId }
 
-// Returns the cookie that lets `attempt` go on after its call's first `slice_count` slices.
-pub fn issue(attempt: Attempt, slice_count: Size) -> Cookie {
-  claim issued_for(result) == attempt and issued_after(result) == slice_count
+// Returns the cookie that lets a request's guest go on after the call's first `slice_count` slices.
+pub fn issue(host_key: Int, call: CallId, request: Request, slice_count: Size) -> Cookie {
+  claim issued_for(result) == Attempt { host_key, guest: request.guest, call }
+  claim request_in(result) == request and issued_after(result) == slice_count
 
-  Attempt { host_key, guest, call } = attempt
-  Seal(Contents { host_key, guest, call, slice_count })
+  Seal(Contents { host_key, call, request, slice_count })
 }
 
 // Returns none if the cookie may resume its call, which is one of `known_calls`.
@@ -45,11 +46,11 @@ pub fn refusal(cookie: Cookie, attempt: Attempt, known_calls: [Call]) -> Reason?
   index = Int(contents.call)
   if index >= known_calls.size { return :other_host }
   call = known_calls[index]
-  if call.request.guest != contents.guest or not 0 < contents.slice_count <= call.slices.size {
+  if call.request != contents.request or not 0 < contents.slice_count <= call.slices.size {
     return :other_host
   }
 
-  if contents.guest != attempt.guest { return :other_guest }
+  if contents.request.guest != attempt.guest { return :other_guest }
   if contents.call != attempt.call { return :other_request }
   if call.ending() is some(:finished) { return :call_finished }
   if call.ending() is some(:abandoned) { return :call_abandoned }
@@ -61,8 +62,10 @@ fn contents_of(cookie: Cookie) -> Contents { reveal cookie }
 
 pub spec fn issued_for(cookie: Cookie) -> Attempt {
   contents = contents_of(cookie)
-  Attempt { host_key: contents.host_key, guest: contents.guest, call: contents.call }
+  Attempt { host_key: contents.host_key, guest: contents.request.guest, call: contents.call }
 }
+
+pub spec fn request_in(cookie: Cookie) -> Request { contents_of(cookie).request }
 
 pub spec fn issued_after(cookie: Cookie) -> Int { contents_of(cookie).slice_count }
 
@@ -75,11 +78,11 @@ pub spec fn is_current(cookie: Cookie, attempt: Attempt, known_calls: [Call]) ->
     and issued_after(cookie) == known_calls[index].slices.size
 }
 
-// The cookie names a slice that one of these calls has run for its own guest.
+// The cookie names a slice that one of these calls has run for the very same request.
 spec fn could_be_from(cookie: Cookie, known_calls: [Call]) -> Bool {
   index = Int(issued_for(cookie).call)
   index < known_calls.size
-    and known_calls[index].request.guest == issued_for(cookie).guest
+    and known_calls[index].request == request_in(cookie)
     and 0 < issued_after(cookie) <= known_calls[index].slices.size
 }
 

@@ -156,10 +156,9 @@ fn Host.run_slice(edit self, id: CallId, budget: Size) -> Outcome {
   claim @ran_slice(old self, id, budget, result)
 
   edit call = @calls[Int(id)]
-  guest = call.request.guest
-  call.run_slice(edit @page_tables[Int(guest)], budget)
+  call.run_slice(edit @page_tables[Int(call.request.guest)], budget)
   if call.ending() is some(:finished) { return :finished }
-  :preempted(cookies.issue(Attempt { host_key: @key, guest, call: id }, call.slices.size))
+  :preempted(cookies.issue(@key, id, call.request, call.slices.size))
 }
 
 spec fn remapped_by(all_calls: [Call]) -> [Remapped] {
@@ -177,10 +176,10 @@ pub spec fn Host.accepts(self, guest: GuestId, call: CallId, cookie: Cookie) -> 
   cookies.is_current(cookie, Attempt { host_key: @key, guest, call }, @calls)
 }
 
-// Whether the cookie has this host's key, and was issued to this guest for this call.
-pub spec fn Host.is_issuer_of(self, cookie: Cookie, guest: GuestId, call: Int) -> Bool {
+// Whether the cookie has this host's key, and was issued for this call and its request.
+pub spec fn Host.is_issuer_of(self, cookie: Cookie, request: Request, call: Int) -> Bool {
   owner = cookies.issued_for(cookie)
-  owner.host_key == @key and owner.guest == guest and Int(owner.call) == call
+  owner.host_key == @key and Int(owner.call) == call and cookies.request_in(cookie) == request
 }
 
 // All that has happened since `before` is one slice of this call, which returned `outcome`.

@@ -115,7 +115,7 @@ type Player { host: Host, issued: List<List<Cookie>> }
   // Each slice's cookie is kept, in order, apart from a slice that finished its call.
   claim every i, call in @host.calls {
     @issued[i].size == summary_of(call).cookie_count() and every n, cookie in @issued[i] {
-      @host.is_issuer_of(cookie, call.request.guest, i) and cookies.issued_after(cookie) == n + 1
+      @host.is_issuer_of(cookie, call.request, i) and cookies.issued_after(cookie) == n + 1
     }
   }
 

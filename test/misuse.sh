@@ -61,7 +61,7 @@ refuses unmet-trait '_ = json.encode(cookie)'
 refuses unmet-trait '_ = bytes.encode(cookie)'
 refuses unmet-trait '_ = bytes.try_decode<hypercall.Cookie>([])'
 refuses type-mismatch '_ = hypercall.Cookie(1)'
-refuses not-listed '_ = cookies.issue(cookies.Attempt { host_key: 1, guest: 0, call }, 1)'
+refuses not-listed '_ = cookies.issue(1, call, Request { first_page: 0, page_count: 2, first_frame: 70 }, 1)'
 refuses private-field '_ = host.key'
 refuses private-field '_ = host.calls.size'
 refuses private-field 'host.page_tables[0][0] = 10'
