@@ -65,6 +65,7 @@ These hold for any number of guests, pages and calls, and for any budget.
 - A report's tables agree with its changes, however calls take turns or overlap. A page that no call lists is as it was declared, and any other has a frame that a call lists for it.
 - A guest that hands back each cookie ends up with exactly its range remapped, if nothing else runs meanwhile, in fewer resumptions than it has pages.
 - A cookie is accepted exactly when it has this host's key, and is the latest one for that guest and that open call. Whatever happens later, it works for no other guest or request, never works twice, and never reopens a call.
+- A second `start` of a call is always refused, so a call can't go on without its cookie.
 - Hosts that were made with different keys refuse each other's cookies. With the same key, a cookie still never resumes a request for another guest, or for other pages or frames, but it can resume an identical request on the other host. Choosing keys that differ, and keeping them from the guests, is up to you.
 - A refused cookie, a second `start` and a rejected request each get the first reason above that applies. Each refusal is recorded. Refusing, rejecting or abandoning a call changes no page table.
 - Nothing panics, short of running out of memory, or giving `start` or `abandon` a call that wasn't submitted, which is checked at run time.

@@ -50,6 +50,30 @@ pub fn cookie_works_once(
   host.resume(guest, call, cookie, budget) is :refused(_)
 }
 
+// Once `start` has been given a call, it never runs that call again, so there's no going on without
+// a cookie. This doesn't use `Call.is_queued`, which `start` shares with its own claims.
+pub fn call_starts_once(
+  edit host: Host,
+  call: CallId,
+  budgets: (Size, Size),
+  later: [Action],
+) -> Bool {
+  require Int(call) < host.calls.size
+
+  claim result
+
+  _ = host.start(call, budgets.0)
+  for action in later {
+    // The call has run a slice or has ended, and neither is ever undone.
+    invariant Int(call) < host.calls.size
+      and (host.calls[Int(call)].slices.size > 0 or host.calls[Int(call)].ending() is not none)
+
+    _ = apply(edit host, action)
+  }
+
+  host.start(call, budgets.1) is :refused(_)
+}
+
 // Whatever happens after a request is preempted, its cookie resumes nothing else, for nobody else.
 pub fn cookie_is_only_for_its_call(
   edit host: Host,
