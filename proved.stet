@@ -214,6 +214,7 @@ pub fn guest_gets_its_range(edit host: Host, request: Request, budgets: [Size]) 
 // With no schedule and no default budget, no request is preempted, however long it is.
 pub fn nothing_is_preempted_by_default(page_tables: List<PageTable>, batch: List<Request>) -> Report
     fails BadStep {
+  claim succeeds and result.calls.size == batch.size
   claim succeeds and every call in result.calls { call.slices.size <= 1 }
 
   scenario = Scenario { page_tables, requests: batch }
