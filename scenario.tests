@@ -73,8 +73,15 @@ test "a step that can't be played is named, and isn't skipped" {
   expect play([:drop(0)]) fails BadStep { step: 0, problem: :no_such_cookie }
   expect play([:run(0, 5), :run(0, 1)]) fails BadStep { step: 1, problem: :call_has_ended }
   expect play([:run(0, 1), :drop(0), :drop(0)]) fails BadStep { step: 2, problem: :call_has_ended }
+}
+
+test "a step that can't be played says what's wrong with it" {
+  expect "{BadStep { step: 0, problem: :unknown_call }}"
+    == "step 0 of the schedule names a call that isn't in the batch"
   expect "{BadStep { step: 1, problem: :call_has_ended }}"
     == "step 1 of the schedule names a call that has already ended"
+  expect "{BadStep { step: 2, problem: :no_such_cookie }}"
+    == "step 2 of the schedule needs a cookie that hasn't been issued"
 }
 
 test "a second guest's replay is refused, and neither guest's call is disturbed" {
@@ -125,6 +132,11 @@ test "a guest's own cookie is refused once it's used, dropped or its call has fi
 test "a replay that's a valid resumption runs its slice" {
   report = play([:run(0, 2), :replay(own_cookie)])
   expect report.refusals.is_empty() and report.calls[0].slices == [2, 1, 2]
+}
+
+test "a replay with no cookie_index presents the latest cookie" {
+  report = play([:run(0, 1), :run(0, 1), :run(0, 1), :replay(own_cookie)])
+  expect report.refusals.is_empty() and report.calls[0].slices == [1, 1, 1, 1, 1]
 }
 
 test "a replay has to name real calls, and a cookie that was issued" {
