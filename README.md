@@ -42,7 +42,7 @@ fn main() {
   Console.print("{host.shut_down().page_tables}")  // [[10, 70, 71, 72]]
 }
 ```
-`start` and `resume` return `:finished`, `:preempted(cookie)`, `:rejected(why)` or `:refused(reason)`. `host.abandon(call)` gives up on a call, and `host.page_tables` and `host.refusals` can be read at any time. Every path has to end with `shut_down`, which abandons the calls that are left and returns the report. The key tells one host's cookies from another's, so give each host its own, and keep it from the guests.
+`start` and `resume` return `:finished`, `:preempted(cookie)`, `:rejected(why)` or `:refused(reason)`. `host.abandon(call)` gives up on a call, and `host.page_tables` and `host.refusals` can be read at any time. Every path has to end with `shut_down`, which abandons the calls that are left and returns the report. The key tells one host's cookies from another's, so give each host its own, and keep it from the guests. The host believes the `guest` that `resume` is given, and lets any caller start or abandon a call. So to test a guest that may lie, keep the host in your own code, and make the guest's calls for it.
 
 ## The report
 It has the final `page_tables`, the `calls` and the `refusals`. Each call has its `request`, its `changes` (page, old frame and new frame), the pages in each of its `slices`, and an `ending`: `:finished`, `:abandoned` or `:rejected(why)`. A request is rejected before it changes anything, for the first of these that applies: `:unknown_guest`, `:no_pages`, `:pages_out_of_range` or `:frames_out_of_range`.
