@@ -8,10 +8,18 @@ pub type CallId = distinct Int where it >= 0
 // One write to a page table.
 pub data Change { page: Page, old_frame: Frame, new_frame: Frame }
 
-pub type Ending = finished | abandoned | rejected(Rejection)
+pub type Ending = finished | cancelled | abandoned | rejected(Rejection)
 
-// What became of a request. `slices` has the number of pages that each slice remapped.
-pub data CallReport { request: Request, ending: Ending, changes: List<Change>, slices: List<Size> }
+// What became of a request. `slices` has the number of pages that each slice remapped, and
+// `undo_slices` the number of changes that each undid. A change is listed even if it was undone.
+pub data CallReport {
+  request: Request,
+  ending: Ending,
+  changes: List<Change>,
+  slices: List<Size>,
+  undos: List<Change> = [],
+  undo_slices: List<Size> = [],
+}
 
 // Where a call goes on from. It can't be dropped, so each call has to be given an Ending.
 unique type Progress { next_page: Page } must finish
@@ -22,16 +30,18 @@ pub type Call {
   pub readonly request: Request,
   pub readonly changes: List<Change>,
   pub readonly slices: List<Size>,
+  pub readonly undos: List<Change> = [],
+  pub readonly undo_slices: List<Size> = [],
   stage: Stage,
 }
-  claim is_in_order(@request, @changes)
-  claim are_slices_of(@changes, @slices)
+  claim is_in_order(@request, @changes) and is_last_first(@request, @changes, @undos)
+  claim are_slices_of(@changes, @slices) and are_slices_of(@undos, @undo_slices)
   claim match @stage {
     :open(progress) => {
-      progress.next_page == @request.first_page + @changes.size
-        and (@changes.is_empty() or @changes.size < @request.page_count)
+      progress.next_page == @request.first_page + @changes.size - @undos.size
+        and has_work_left(@request, @changes, @undos)
     }
-    :ended(ending) => is_honest(ending, @request, @changes)
+    :ended(ending) => is_honest(ending, @request, @changes, @undos)
   }
 
 pub fn Call.new(request: Request) -> Call {
@@ -49,10 +59,15 @@ pub fn Call.ending(self) -> Ending? {
 
 pub fn Call.is_queued(self) -> Bool { @ending() is none and @slices.is_empty() }
 
+pub fn Call.has_undone(self) -> Bool { not @undo_slices.is_empty() }
+
+// The changes that haven't been undone. They're the call's first ones.
+pub fn Call.standing(self) -> [Change] { @changes[..@changes.size - @undos.size] }
+
 // Remaps up to `budget` more pages. A budget of 0 still does one, since a host that's always short
 // of time would otherwise never finish.
 pub fn Call.run_slice(edit self, edit page_table: PageTable, budget: Size) {
-  proved require @ending() is none and @request.fits_table(page_table.size)
+  proved require @ending() is none and not @has_undone() and @request.fits_table(page_table.size)
 
   claim @ran_slice(old self, old page_table, page_table, budget)
 
@@ -75,6 +90,28 @@ pub fn Call.run_slice(edit self, edit page_table: PageTable, budget: Size) {
   }
 }
 
+// The changes that an undo slice takes back: the last `budget` that stand, and at least one.
+pub fn Call.next_to_undo(self, budget: Size) -> [Change] { @standing().last_items(max(budget, 1)) }
+
+// Undoes the last changes that stand, last first. `frames` has what each of their pages is left
+// with, in the pages' order. The call can't tell that by itself, since other calls may overlap it.
+pub fn Call.undo_slice(edit self, edit page_table: PageTable, frames: [Frame]) {
+  proved require @ending() is none and @request.fits_table(page_table.size)
+  proved require 0 < frames.size <= @standing().size
+
+  if edit @stage is :open(progress) {
+    for new_frame in reverse frames {
+      progress.next_page -= 1
+      page = progress.next_page
+      old_frame = replace(edit page_table[page], new_frame)
+      @undos.push(Change { page, old_frame, new_frame })
+    }
+
+    @undo_slices.push(frames.size)
+    if @undos.size == @changes.size { end(edit @stage, :cancelled) }
+  }
+}
+
 // Gives up on the pages that are left. A call that has already ended stays as it is.
 pub fn Call.abandon(edit self) { end(edit @stage, :abandoned) }
 
@@ -88,8 +125,9 @@ pub fn Call.reject(edit self, reason: Rejection) {
 pub fn Call.into_report(take self) -> CallReport {
   claim result.describes(old self)
 
-  Call { request, changes, slices, stage } = take self
-  CallReport { request, ending: settle(take stage, :abandoned), changes, slices }
+  Call { request, changes, slices, undos, undo_slices, stage } = take self
+  ending = settle(take stage, :abandoned)
+  CallReport { request, ending, changes, slices, undos, undo_slices }
 }
 
 fn end(edit stage: Stage, ending: Ending) {
@@ -113,13 +151,17 @@ internal spec fn CallReport.describes(self, call: Call) -> Bool {
     and @ending == (call.ending() else :abandoned)
     and @changes == call.changes
     and @slices == call.slices
+    and @undos == call.undos
+    and @undo_slices == call.undo_slices
     and @is_sound()
 }
 
 pub spec fn CallReport.is_sound(self) -> Bool {
   is_in_order(@request, @changes)
     and are_slices_of(@changes, @slices)
-    and is_honest(@ending, @request, @changes)
+    and is_last_first(@request, @changes, @undos)
+    and are_slices_of(@undos, @undo_slices)
+    and is_honest(@ending, @request, @changes, @undos)
 }
 
 // The changes are the request's first pages, each once and to the frame that was asked for.
@@ -129,18 +171,36 @@ pub spec fn is_in_order(request: Request, changes: [Change]) -> Bool {
   }
 }
 
+// The undos take back the changes from the last one down, each once at most.
+pub spec fn is_last_first(request: Request, changes: [Change], undos: [Change]) -> Bool {
+  undos.size <= changes.size
+    and every i, undo in undos { undo.page == request.first_page + changes.size - 1 - i }
+}
+
 // Every change belongs to one slice, and no slice is empty.
 pub spec fn are_slices_of(changes: [Change], slices: [Size]) -> Bool {
   slices.sum() == changes.size and slices.size <= changes.size and every size in slices { size > 0 }
 }
 
-// A call is reported as finished exactly when all of its pages are done.
-pub spec fn is_honest(ending: Ending, request: Request, changes: [Change]) -> Bool {
+// A call is reported as finished exactly when all of its pages are done, and as cancelled exactly
+// when it made some changes and has undone them all.
+pub spec fn is_honest(
+  ending: Ending,
+  request: Request,
+  changes: [Change],
+  undos: [Change],
+) -> Bool {
   match ending {
-    :finished => changes.size == request.page_count and changes.size > 0
-    :abandoned => changes.is_empty() or changes.size < request.page_count
+    :finished => changes.size == request.page_count and changes.size > 0 and undos.is_empty()
+    :cancelled => undos.size == changes.size and 0 < changes.size < request.page_count
+    :abandoned => has_work_left(request, changes, undos)
     :rejected(_) => changes.is_empty()
   }
+}
+
+// The call hasn't started, or has stopped short of the end in both directions.
+pub spec fn has_work_left(request: Request, changes: [Change], undos: [Change]) -> Bool {
+  changes.is_empty() or undos.size < changes.size < request.page_count
 }
 
 // Whether this call is `before` after one more slice, which turned `old_table` into `new_table`.
@@ -161,6 +221,8 @@ pub spec fn Call.ran_slice(
     and @changes.size == now_done
     and now_done > done
     and @changes[..done] == before.changes
+    and @undos.is_empty()
+    and before.undos.is_empty()
     and (if now_done == request.page_count {
       @ending() is some(:finished)
     } else {

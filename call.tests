@@ -46,3 +46,33 @@ test "a request may end at the very last frame" {
   call.run_slice(edit page_table, budget: 9)
   expect call.into_report().ending == :finished and page_table[3] == Frame.max_value()
 }
+
+test "undo slices take the changes back last first, and the last one cancels the call" {
+  var page_table: PageTable = [10, 11, 12, 13, 14]
+  var call = Call.new(Request { ..three_pages, page_count: 4 })
+  call.run_slice(edit page_table, budget: 3)
+  expect call.next_to_undo(budget: 2).map(change => change.page) == [2, 3]
+  call.undo_slice(edit page_table, [92, 93])
+  expect page_table == [10, 70, 92, 93, 14] and call.ending() is none
+
+  expect call.next_to_undo(budget: each(0, 1, 9)).map(change => change.page) == [1]
+  call.undo_slice(edit page_table, [11])
+  call.abandon()
+
+  report = call.into_report()
+  expect report.ending == :cancelled and report.slices == [3] and report.undo_slices == [2, 1]
+  expect report.changes.map(change => change.page) == [1, 2, 3]
+  expect report.undos == [
+    Change { page: 3, old_frame: 72, new_frame: 93 },
+    Change { page: 2, old_frame: 71, new_frame: 92 },
+    Change { page: 1, old_frame: 70, new_frame: 11 },
+  ]
+}
+
+test "a call that's left partway through its undoing is reported as abandoned" {
+  var page_table: PageTable = [10, 11, 12, 13], call = Call.new(three_pages)
+  call.run_slice(edit page_table, budget: 2)
+  call.undo_slice(edit page_table, [12])
+  expect call.standing().map(change => change.page) == [1]
+  expect call.into_report().ending == :abandoned and page_table == [10, 70, 12, 13]
+}

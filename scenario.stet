@@ -72,6 +72,7 @@ pub fn Scenario.run(self) -> Report fails BadStep {
     every i, call in result.calls {
       match call.ending {
         :finished => call.request.fits(@page_tables) and not drops(@schedule, i)
+        :cancelled => false
         :abandoned => drops(@schedule, i)
         :rejected(_) => not call.request.fits(@page_tables)
       }
