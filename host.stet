@@ -2,6 +2,7 @@
 
 import ./call as calls { Call, CallId, CallReport, Ending }
 import ./cookie as cookies { Attempt, Cookie, Reason }
+import ./history as histories { History }
 import ./remapped { Remapped, accounts_for }
 import ./request as requests { GuestId, PageTable, Rejection, Request }
 
@@ -20,7 +21,7 @@ pub type Host {
   pub readonly page_tables: List<PageTable>,
   pub readonly refusals: List<Refusal>,
   internal readonly calls: List<Call>,
-  internal readonly first_tables: ProofOnly<List<PageTable>>,
+  internal readonly history: History,
 }
   claim every call in @calls { call.slices.is_empty() or call.request.fits(@page_tables) }
   claim every call in @calls {
@@ -28,16 +29,16 @@ pub type Host {
   }
 
   // However the calls take turns or overlap, their changes account for every page.
-  claim accounts_for(remapped_by(@calls), @first_tables, @page_tables)
+  claim accounts_for(remapped_by(@calls), @history.declared, @page_tables)
 
 // Makes a host with one guest for each page table. It refuses the cookies of any host with another
 // key, so keep the key from the guests, or one could get a matching cookie from a host of its own.
 pub fn Host.new(key: Int, take page_tables: List<PageTable>) -> Host {
   claim result.key == key and result.page_tables == old page_tables
-  claim result.first_tables == old page_tables
+  claim result.history.declared == old page_tables
   claim result.calls.is_empty() and result.refusals.is_empty()
 
-  Host { key, first_tables: proof_only(page_tables), page_tables, refusals: [], calls: [] }
+  Host { key, history: History.new(page_tables), page_tables, refusals: [], calls: [] }
 }
 
 // Queues a request without running any of it. Ids count up from 0.
@@ -135,9 +136,9 @@ pub fn Host.shut_down(take self) -> Report {
   claim result.page_tables == old @page_tables and result.refusals == old @refusals
   claim result.calls.size == old @calls.size
   claim every i, report in result.calls { report.describes((old @calls)[i]) }
-  claim result.accounts_for(old @first_tables)
+  claim result.accounts_for(old @history.declared)
 
-  Host { key: _, page_tables, refusals, calls: all_calls, first_tables: _ } = take self
+  Host { key: _, page_tables, refusals, calls: all_calls, history: _ } = take self
   var reports = List<CallReport>()
   for call in take all_calls { reports.push(call.into_report()) }
 
@@ -156,7 +157,9 @@ fn Host.run_slice(edit self, id: CallId, budget: Size) -> Outcome {
   claim @ran_slice(old self, id, budget, result)
 
   edit call = @calls[Int(id)]
+  done = call.changes.size
   call.run_slice(edit @page_tables[Int(call.request.guest)], budget)
+  @history.record(id, call.request.guest, call.changes[done..])
   if call.ending() is some(:finished) { return :finished }
   :preempted(cookies.issue(@key, id, call.request, call.slices.size))
 }

@@ -132,7 +132,7 @@ type Player { host: Host, issued: List<List<Cookie>> }
 
 fn Player.new(page_tables: [PageTable], batch: [Request]) -> Player {
   claim result.host.page_tables == page_tables and result.host.calls.size == batch.size
-  claim result.host.first_tables == page_tables and result.host.refusals.is_empty()
+  claim result.host.history.declared == page_tables and result.host.refusals.is_empty()
   claim every i, call in result.host.calls { call.request == batch[i] and call.is_queued() }
 
   // No cookie enters or leaves a scenario, so any key will do.
@@ -271,7 +271,7 @@ spec fn slices_left(call: Call) -> Int {
 // The host has the scenario's guests and requests, and has abandoned just what `played` drops.
 spec fn Player.is_playing(self, scenario: Scenario, played: [Step]) -> Bool {
   have_same_sizes(@host.page_tables, scenario.page_tables)
-    and @host.first_tables == scenario.page_tables
+    and @host.history.declared == scenario.page_tables
     and @host.calls.size == scenario.requests.size
     and every i, call in @host.calls {
       call.request == scenario.requests[i] and is_abandoned(call) == drops(played, i)
@@ -281,7 +281,7 @@ spec fn Player.is_playing(self, scenario: Scenario, played: [Step]) -> Bool {
 // Since `before`, no call has been reopened, and those that were abandoned are what `played` drops.
 spec fn Player.follows(self, before: Player, played: [Step]) -> Bool {
   have_same_sizes(@host.page_tables, before.host.page_tables)
-    and @host.first_tables == before.host.first_tables
+    and @host.history.declared == before.host.history.declared
     and @host.calls.size == before.host.calls.size
     and every i, call in @host.calls {
       earlier = before.host.calls[i]
