@@ -59,6 +59,9 @@ pub fn Call.ending(self) -> Ending? {
 
 pub fn Call.is_queued(self) -> Bool { @ending() is none and @slices.is_empty() }
 
+// The number of slices that the call has run, in both directions.
+pub fn Call.slice_count(self) -> Size { @slices.size + @undo_slices.size }
+
 pub fn Call.has_undone(self) -> Bool { not @undo_slices.is_empty() }
 
 // The changes that haven't been undone. They're the call's first ones.

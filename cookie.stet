@@ -19,10 +19,11 @@ pub type Reason =
   | other_request
   | call_finished
   | call_abandoned
+  | call_cancelled
   | stale_cookie
   | already_started
 
-// A guest's attempt to resume a call, at the host that has this key.
+// A guest's attempt to resume or cancel a call, at the host that has this key.
 pub data Attempt { host_key: Int, guest: GuestId, call: CallId }
 
 // Returns the cookie that lets a request's guest go on after the call's first `slice_count` slices.
@@ -33,7 +34,7 @@ pub fn issue(host_key: Int, call: CallId, request: Request, slice_count: Size) -
   Seal(Contents { host_key, call, request, slice_count })
 }
 
-// Returns none if the cookie may resume its call, which is one of `known_calls`.
+// Returns none if the cookie may resume or cancel its call, which is one of `known_calls`.
 pub fn refusal(cookie: Cookie, attempt: Attempt, known_calls: [Call]) -> Reason? {
   claim (result is none) == is_current(cookie, attempt, known_calls)
   claim result == first_true_reason(cookie, attempt, known_calls)
@@ -46,7 +47,7 @@ pub fn refusal(cookie: Cookie, attempt: Attempt, known_calls: [Call]) -> Reason?
   index = Int(contents.call)
   if index >= known_calls.size { return :other_host }
   call = known_calls[index]
-  if call.request != contents.request or not 0 < contents.slice_count <= call.slices.size {
+  if call.request != contents.request or not 0 < contents.slice_count <= call.slice_count() {
     return :other_host
   }
 
@@ -54,7 +55,8 @@ pub fn refusal(cookie: Cookie, attempt: Attempt, known_calls: [Call]) -> Reason?
   if contents.call != attempt.call { return :other_request }
   if call.ending() is some(:finished) { return :call_finished }
   if call.ending() is some(:abandoned) { return :call_abandoned }
-  if contents.slice_count < call.slices.size { return :stale_cookie }
+  if call.ending() is some(:cancelled) { return :call_cancelled }
+  if contents.slice_count < call.slice_count() { return :stale_cookie }
   none
 }
 
@@ -75,7 +77,7 @@ pub spec fn is_current(cookie: Cookie, attempt: Attempt, known_calls: [Call]) ->
   issued_for(cookie) == attempt
     and could_be_from(cookie, known_calls)
     and known_calls[index].ending() is none
-    and issued_after(cookie) == known_calls[index].slices.size
+    and issued_after(cookie) == known_calls[index].slice_count()
 }
 
 // The cookie names a slice that one of these calls has run for the very same request.
@@ -83,7 +85,7 @@ spec fn could_be_from(cookie: Cookie, known_calls: [Call]) -> Bool {
   index = Int(issued_for(cookie).call)
   index < known_calls.size
     and known_calls[index].request == request_in(cookie)
-    and 0 < issued_after(cookie) <= known_calls[index].slices.size
+    and 0 < issued_after(cookie) <= known_calls[index].slice_count()
 }
 
 // The reasons are tried in the order that README.md lists them.
@@ -94,6 +96,7 @@ pub spec fn first_true_reason(cookie: Cookie, attempt: Attempt, known_calls: [Ca
     :other_request,
     :call_finished,
     :call_abandoned,
+    :call_cancelled,
     :stale_cookie,
   ]
   in_order.first_where(reason => is_true_reason(reason, cookie, attempt, known_calls))
@@ -114,7 +117,8 @@ spec fn is_true_reason(
     :other_request => owner.call != attempt.call
     :call_finished => is_own and known_calls[index].ending() is some(:finished)
     :call_abandoned => is_own and known_calls[index].ending() is some(:abandoned)
-    :stale_cookie => is_own and issued_after(cookie) < known_calls[index].slices.size
+    :call_cancelled => is_own and known_calls[index].ending() is some(:cancelled)
+    :stale_cookie => is_own and issued_after(cookie) < known_calls[index].slice_count()
     :already_started => false
   }
 }

@@ -7,7 +7,7 @@ import ./remapped { Remapped, accounts_for }
 import ./request as requests { GuestId, PageTable, Rejection, Request }
 
 // What the guest gets back from a hypercall.
-pub type Outcome = finished | preempted(Cookie) | rejected(Rejection) | refused(Reason)
+pub type Outcome = finished | cancelled | preempted(Cookie) | rejected(Rejection) | refused(Reason)
 
 // A guest tried to run a slice of a call, and the host wouldn't.
 pub data Refusal { guest: GuestId, call: CallId, reason: Reason }
@@ -92,7 +92,8 @@ pub fn Host.start(edit self, call: CallId, budget: Size) -> Outcome {
   @run_slice(call, budget)
 }
 
-// Runs a call's next slice, if `cookie` is the one that its last slice returned to this guest.
+// Runs a call's next slice, if `cookie` is the one that its last slice returned to this guest. Once
+// a cancel has been accepted, that's an undo slice.
 pub fn Host.resume(
   edit self,
   guest: GuestId,
@@ -117,12 +118,28 @@ pub fn Host.resume(
 
   match cookies.refusal(cookie, Attempt { host_key: @key, guest, call }, @calls) {
     some(reason) => @refuse(guest, call, reason)
+    none if @calls[Int(call)].has_undone() => @undo_slice(call, budget)
     none => @run_slice(call, budget)
   }
 }
 
-// Gives up on a call, as when its guest has dropped the cookie. The pages that it has done stay
-// done, and a call that has already ended stays as it is.
+// Checks `cookie` as `resume` does, and then runs an undo slice. That undoes up to `budget` of the
+// call's changes, last first, and always at least one.
+pub fn Host.cancel(
+  edit self,
+  guest: GuestId,
+  call: CallId,
+  cookie: Cookie,
+  budget: Size,
+) -> Outcome {
+  match cookies.refusal(cookie, Attempt { host_key: @key, guest, call }, @calls) {
+    some(reason) => @refuse(guest, call, reason)
+    none => @undo_slice(call, budget)
+  }
+}
+
+// Gives up on a call, as when its guest has dropped the cookie. The changes that it hasn't undone
+// still stand, and a call that has already ended stays as it is.
 pub fn Host.abandon(edit self, call: CallId) {
   require Int(call) < @calls.size
 
@@ -161,7 +178,15 @@ fn Host.run_slice(edit self, id: CallId, budget: Size) -> Outcome {
   call.run_slice(edit @page_tables[Int(call.request.guest)], budget)
   @history.record(id, call.request.guest, call.changes[done..])
   if call.ending() is some(:finished) { return :finished }
-  :preempted(cookies.issue(@key, id, call.request, call.slices.size))
+  :preempted(cookies.issue(@key, id, call.request, call.slice_count()))
+}
+
+fn Host.undo_slice(edit self, id: CallId, budget: Size) -> Outcome {
+  frames = @history.undo(id, @calls[Int(id)].next_to_undo(budget), @calls)
+  edit call = @calls[Int(id)]
+  call.undo_slice(edit @page_tables[Int(call.request.guest)], frames)
+  if call.ending() is some(:cancelled) { return :cancelled }
+  :preempted(cookies.issue(@key, id, call.request, call.slice_count()))
 }
 
 spec fn remapped_by(all_calls: [Call]) -> [Remapped] {
@@ -202,7 +227,7 @@ pub spec fn Host.ran_slice(self, before: Host, id: CallId, budget: Int, outcome:
     and match outcome {
       :finished => call.ending() is some(:finished)
       :preempted(cookie) => @accepts(call.request.guest, id, cookie)
-      :rejected(_) | :refused(_) => false
+      :cancelled | :rejected(_) | :refused(_) => false
     }
 }
 
