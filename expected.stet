@@ -62,10 +62,10 @@ pub spec fn after_steps(scenario: Scenario, count: Int) -> Expected {
 
 pub spec fn Expected.problem(self, step: Step) -> Problem? {
   match step {
-    :run(id, _) | :drop(id) => {
+    :run(id, _) | :drop(id) | :cancel(id, _) => {
       call = @calls.get(Int(id)) else return :unknown_call
       if call.ending is not none { return :call_has_ended }
-      if step is :drop(_) and call.cookie_count() == 0 { return :no_such_cookie }
+      if step is not :run(_, _) and call.cookie_count() == 0 { return :no_such_cookie }
     }
     :replay(replay) => {
       if Int(replay.call) >= @calls.size { return :unknown_call }
@@ -83,6 +83,7 @@ pub spec fn Expected.after_step(self, step: Step) -> Expected {
   match step {
     :run(call, budget) => @after_slice(Int(call), budget)
     :drop(call) => @after_ending(Int(call), :abandoned)
+    :cancel(_, _) => self  // Undoing is yet to be described here.
     :replay(replay) => match refusal_of(replay, @calls[Int(replay.cookie_from)]) {
       some(reason) => Expected {
         ..self,

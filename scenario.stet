@@ -19,22 +19,25 @@ pub data Scenario {
 
 pub type Step =
   // The call's guest starts it, or resumes it with its latest cookie, and the host preempts it
-  // after `budget` pages.
+  // after `budget` pages. A call that has begun undoing goes on undoing.
   | run(call: CallId, budget: Size)
   // The call's guest drops its latest cookie, so the call is abandoned.
   | drop(call: CallId)
-  // Some guest presents a cookie that a call returned earlier. If that happens to be a valid
-  // resumption, the slice runs.
+  // The call's guest cancels it with its latest cookie, and up to `budget` changes are undone.
+  | cancel(call: CallId, budget: Size)
+  // Some guest presents a cookie that a call returned earlier. If the host happens to accept it,
+  // the slice runs.
   | replay(Replay)
 
-// `guest` tries to resume `call` with a cookie that `cookie_from` returned. That's its latest
-// cookie, unless `cookie_index` picks one, counting from 0.
+// `guest` tries to resume `call`, or to cancel it, with a cookie that `cookie_from` returned.
+// That's its latest cookie, unless `cookie_index` picks one, counting from 0.
 pub data Replay {
   guest: GuestId,
   call: CallId,
   cookie_from: CallId,
   cookie_index: Size? = none,
   budget: Size = 1,
+  cancels: Bool = false,
 }
 
 // A step that can't be played. It's a mistake in the test, and not a guest's misbehavior.
@@ -161,6 +164,11 @@ fn Player.play(edit self, step: Step) fails Problem {
       if @issued[Int(call)].is_empty() { fail :no_such_cookie }
       @host.abandon(call)
     }
+    :cancel(call, budget) => {
+      @check_is_open(call)
+      guest = @host.calls[Int(call)].request.guest
+      @replay(Replay { guest, call, cookie_from: call, budget, cancels: true })
+    }
     :replay(replay) => @replay(replay)
   }
 }
@@ -178,7 +186,12 @@ fn Player.replay(edit self, replay: Replay) fails Problem {
   if Int(replay.call) >= @issued.size { fail :unknown_call }
   issued = @issued.get(Int(replay.cookie_from)) else fail :unknown_call
   cookie = issued.get(replay.cookie_index else (issued.size - 1)) else fail :no_such_cookie
-  outcome = @host.resume(replay.guest, replay.call, cookie, replay.budget)
+  outcome = if replay.cancels {
+    @host.cancel(replay.guest, replay.call, cookie, replay.budget)
+  } else {
+    @host.resume(replay.guest, replay.call, cookie, replay.budget)
+  }
+
   if outcome is :preempted(next) { @issued[Int(replay.call)].push(next) }
 }
 
