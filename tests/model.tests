@@ -1,5 +1,6 @@
-// Compares the package with a slow model that's written from SPEC.md and shares none of its code.
-// The model keeps a list of the pages that each call has left, and never works out a position.
+// Compares the package with a slow model that's written from SPEC.md and NOTES.md, and shares none
+// of its code. The model keeps a list of the pages that each call has left, and never works out a
+// position. For each page, it keeps the changes that still stand, and an undo deletes one.
 
 import hypercall {
   BadStep, CallId, CallReport, Change, Ending, Frame, GuestId, PageTable, Problem, Reason, Refusal,
@@ -12,11 +13,23 @@ type ModelCall {
   left: List<(Size, Frame)> = [],
   changes: List<Change> = [],
   slices: List<Size> = [],
+  is_undoing: Bool = false,
+  to_undo: List<Size> = [],
+  undos: List<Change> = [],
+  undo_slices: List<Size> = [],
   cookie_count: Size = 0,
   ending: Ending? = none,
 }
 
-type Model { tables: List<PageTable>, calls: List<ModelCall>, refusals: List<Refusal> = [] }
+type Standing { call: Int, frame: Frame }
+
+type Model {
+  declared: List<PageTable>,
+  tables: List<PageTable>,
+  calls: List<ModelCall>,
+  refusals: List<Refusal> = [],
+  standing: Map<(GuestId, Size), List<Standing>> = Map(),
+}
 
 fn Model.begin(edit self, index: Int) -> Rejection? {
   edit call = @calls[index]
@@ -33,6 +46,11 @@ fn Model.begin(edit self, index: Int) -> Rejection? {
 }
 
 fn Model.slice(edit self, index: Int, budget: Size) {
+  if @calls[index].is_undoing {
+    @undo_slice(index, budget)
+    return
+  }
+
   if @calls[index].slices.is_empty() and @begin(index) is some(rejection) {
     @calls[index].ending = :rejected(rejection)
     return
@@ -45,12 +63,33 @@ fn Model.slice(edit self, index: Int, budget: Size) {
     (page, frame) = call.left.remove(0)
     call.changes.push(Change { page, old_frame: page_table[page], new_frame: frame })
     page_table[page] = frame
+    call.to_undo.push(page)
+    @standing.get_or_insert((call.request.guest, page), []).push(Standing { call: index, frame })
     spent += 1
     if call.left.is_empty() or spent >= budget { break }
   }
 
   call.slices.push(spent)
   if call.left.is_empty() { call.ending = :finished } else { call.cookie_count += 1 }
+}
+
+fn Model.undo_slice(edit self, index: Int, budget: Size) {
+  edit call = @calls[index]
+  guest = call.request.guest
+  edit page_table = @tables[Int(guest)]
+  var spent = 0
+  while call.to_undo.pop() is some(page) {
+    edit standing = @standing.get((guest, page)) else panic("the call changed this page")
+    standing.retain(change => change.call != index)
+    frame = standing.last()?.frame else @declared[Int(guest)][page]
+    call.undos.push(Change { page, old_frame: page_table[page], new_frame: frame })
+    page_table[page] = frame
+    spent += 1
+    if spent >= budget { break }
+  }
+
+  call.undo_slices.push(spent)
+  if call.to_undo.is_empty() { call.ending = :cancelled } else { call.cookie_count += 1 }
 }
 
 fn Model.replay(edit self, replay: Replay) fails Problem {
@@ -67,9 +106,12 @@ fn Model.replay(edit self, replay: Replay) fails Problem {
     :call_finished
   } else if owner.ending == :abandoned {
     :call_abandoned
+  } else if owner.ending == :cancelled {
+    :call_cancelled
   } else if replay.cookie_index is some(n) and n + 1 != owner.cookie_count {
     :stale_cookie
   } else {
+    if replay.cancels { @calls[index].is_undoing = true }
     @slice(index, replay.budget)
     return
   }
@@ -83,13 +125,14 @@ fn Model.play(edit self, step: Step) fails Problem {
     return
   }
 
-  (:run(id, _) | :drop(id)) = step else return
+  (:run(id, _) | :drop(id) | :cancel(id, _)) = step else return
   edit call = @calls.get(Int(id)) else fail :unknown_call
   if call.ending is not none { fail :call_has_ended }
-  if step is :run(_, budget) {
+  if step is not :run(_, _) and call.cookie_count == 0 { fail :no_such_cookie }
+  if step is :cancel(_, _) { call.is_undoing = true }
+  if step is :run(_, budget) | :cancel(_, budget) {
     @slice(Int(id), budget)
   } else {
-    if call.cookie_count == 0 { fail :no_such_cookie }
     call.ending = :abandoned
   }
 }
@@ -105,6 +148,8 @@ fn Model.finish(edit self, budget: Size) -> Report {
       ending,
       changes: call.changes,
       slices: call.slices,
+      undos: call.undos,
+      undo_slices: call.undo_slices,
     })
   }
 
@@ -121,7 +166,12 @@ fn bad_step_in(scenario: Scenario) -> BadStep? {
 // A step that the model can't play has to be the package's mistake too. It's then left out, so that
 // the rest of the schedule is still tried.
 fn compare(tables: List<PageTable>, requests: List<Request>, steps: [Step], default_budget: Size) {
-  var model = Model { tables, calls: requests.map(request => ModelCall { request }) }
+  var model = Model {
+    declared: tables,
+    tables,
+    calls: requests.map(request => ModelCall { request }),
+  }
+
   var scenario = Scenario { page_tables: tables, requests, default_budget }
   for step in steps {
     scenario.schedule.push(step)
@@ -140,7 +190,12 @@ type UpTo2 = Int where 0 <= it <= 2
 type UpTo3 = Int where 0 <= it <= 3
 type UpTo7 = Int where 0 <= it <= 7
 type Draft { guest: UpTo2, first_page: UpTo3, page_count: UpTo7, first_frame: Frame }
-type Move = run(UpTo3, UpTo3) | drop(UpTo3) | replay(UpTo2, UpTo3, UpTo3, UpTo2?, UpTo3)
+
+type Move =
+  | run(UpTo3, UpTo3)
+  | drop(UpTo3)
+  | cancel(UpTo3, UpTo3)
+  | replay(UpTo2, UpTo3, UpTo3, UpTo2?, UpTo3, Bool)
 
 fn Draft.request(self) -> Request {
   Draft { guest, first_page, page_count, first_frame } = self
@@ -151,12 +206,14 @@ fn Move.step(self) -> Step {
   match self {
     :run(call, budget) => :run(CallId(call), budget)
     :drop(call) => :drop(CallId(call))
-    :replay(guest, call, from, cookie_index, budget) => :replay(Replay {
+    :cancel(call, budget) => :cancel(CallId(call), budget)
+    :replay(guest, call, from, cookie_index, budget, cancels) => :replay(Replay {
       guest: GuestId(guest),
       call: CallId(call),
       cookie_from: CallId(from),
       cookie_index,
       budget,
+      cancels,
     })
   }
 }
@@ -176,10 +233,11 @@ test "every schedule of three steps agrees with the model" {
   var steps = List<Step>()
   for index in 0..3 {
     call = CallId(index)
-    steps.extend([:run(call, 0), :run(call, 2), :drop(call)])
+    steps.extend([:run(call, 0), :run(call, 2), :drop(call), :cancel(call, 1)])
     for guest in 0..2 {
       replay = Replay { guest: GuestId(guest), call, cookie_from: 0 }
       steps.extend([:replay(replay), :replay(Replay { ..replay, cookie_index: 0 })])
+      steps.push(:replay(Replay { ..replay, cancels: true }))
     }
   }
 
@@ -205,13 +263,15 @@ fn random_step(edit rng: Rng, requests: [Request]) -> Step {
   index = rng.below(requests.size)
   call = CallId(index)
   budget = any_scale(edit rng, 2000)
-  own = Replay { guest: requests[index].guest, call, cookie_from: call, budget }
-  match rng.below(12) {
+  cancels = rng.below(4) == 0
+  own = Replay { guest: requests[index].guest, call, cookie_from: call, budget, cancels }
+  match rng.below(13) {
     0 => :drop(call)
     1 | 2 => :replay(own)
     3 => :replay(Replay { ..own, cookie_index: rng.below(4) })
     4 | 5 => :replay(Replay { ..own, guest: GuestId(any_scale(edit rng, 1000)) })
     6 => :replay(Replay { ..own, call: CallId(rng.below(requests.size)) })
+    7 => :cancel(call, budget)
     else => :run(call, budget)
   }
 }
@@ -230,4 +290,27 @@ test "scenarios with many guests, long requests and large budgets agree with the
   requests = List.filled_by(1 + rng.below(6), _ => random_request(edit rng, tables, busy))
   steps = List.filled_by(rng.below(24), _ => random_step(edit rng, requests))
   compare(tables, requests, steps, any_scale(edit rng, 2000))
+}
+
+// Many calls pile changes on the same few pages, while others are undoing theirs. The frames are
+// few too, so that a page's frame doesn't tell which call wrote it.
+test "calls that overlap deeply, and cancel in any order, agree with the model" (seed: u64) {
+  var rng = random.new(seed)
+  requests = List.filled_by(12, _ => Request {
+    guest: GuestId(rng.below(2)),
+    first_page: rng.below(2),
+    page_count: 5,
+    first_frame: Frame(10 + rng.below(4)),
+  })
+
+  steps = List.filled_by(48, _ => {
+    call = CallId(rng.below(requests.size))
+    match rng.below(10) {
+      0 => Step.drop(call)
+      1..=3 => :cancel(call, rng.below(3))
+      else => :run(call, rng.below(4))
+    }
+  })
+
+  compare(two_guests, requests, steps, rng.below(3))
 }
