@@ -38,7 +38,47 @@ fn many_requests() -> Bool {
     and report.page_tables[0] == List.filled_by(page_count, page => Frame(page_count + page))
 }
 
+// A million pages are remapped, all but one, and then undone a page at a time.
+fn one_long_cancel() -> Bool {
+  declared = List.filled_by(1_000_000, page => Frame(page))
+  report = Scenario {
+    page_tables: [declared],
+    requests: [Request { first_page: 0, page_count: 1_000_000, first_frame: 5_000_000 }],
+    schedule: [:run(0, 999_999), :cancel(0, 1)],
+    default_budget: 1,
+  }.run()
+
+  report.calls[0].ending == :cancelled
+    and report.calls[0].undo_slices == List.filled(999_999, Size(1))
+    and report.page_tables == [declared]
+}
+
+// Half a million calls change the same page, and are then all cancelled. Any search among a page's
+// changes would show, from whichever end it began.
+fn many_cancels(is_oldest_first: Bool) -> Bool {
+  count = 500_000
+  requests = List.filled_by(count, i => Request {
+    first_page: 0,
+    page_count: 2,
+    first_frame: Frame(100 + i),
+  })
+
+  var schedule = List.filled_by(count, i => Step.run(CallId(i), 1))
+  for i in 0..count {
+    schedule.push(:cancel(CallId(if is_oldest_first { i } else { count - 1 - i }), 1))
+  }
+
+  report = Scenario { page_tables: [[10, 11]], requests, schedule }.run()
+  report.calls.all(call => call.ending == :cancelled)
+    and report.calls[1].undos[0].new_frame == Frame(if is_oldest_first { 99 + count } else { 100 })
+    and report.page_tables == [[10, 11]]
+}
+
 fn main() {
   if not one_long_request() { panic("the long request's report is wrong") }
   if not many_requests() { panic("the large batch's report is wrong") }
+  if not one_long_cancel() { panic("the long cancel's report is wrong") }
+  for is_oldest_first in [true, false] {
+    if not many_cancels(is_oldest_first) { panic("the report of many cancels is wrong") }
+  }
 }
