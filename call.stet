@@ -102,8 +102,19 @@ pub fn Call.undo_slice(edit self, edit page_table: PageTable, frames: [Frame]) {
   proved require @ending() is none and @request.fits_table(page_table.size)
   proved require 0 < frames.size <= @standing().size
 
+  claim @undid_slice(old self, old page_table, page_table, frames.size)
+  claim every i, frame in frames { page_table[@standing_end() + i] == frame }
+
   if edit @stage is :open(progress) {
-    for new_frame in reverse frames {
+    spec undone = (old @undos).size
+    spec top = progress.next_page
+    for i, new_frame in reverse frames {
+      invariant @undos.size == undone + frames.size - i
+        and progress.next_page == top - frames.size + i
+      invariant @undos[..undone] == old @undos and is_last_first(@request, @changes, @undos)
+      invariant undid_only(@undos, undone, top, old page_table, page_table)
+      invariant every k in i..frames.size { page_table[top - frames.size + k] == frames[k] }
+
       progress.next_page -= 1
       page = progress.next_page
       old_frame = replace(edit page_table[page], new_frame)
@@ -224,8 +235,8 @@ pub spec fn Call.ran_slice(
     and @changes.size == now_done
     and now_done > done
     and @changes[..done] == before.changes
-    and @undos.is_empty()
-    and before.undos.is_empty()
+    and @undo_slices.is_empty()
+    and before.undo_slices.is_empty()
     and (if now_done == request.page_count {
       @ending() is some(:finished)
     } else {
@@ -246,6 +257,55 @@ pub spec fn wrote_only(
     offset = page - request.first_page
     if 0 <= done <= offset < changes.size {
       frame == request.first_frame + offset and changes[offset].old_frame == old_table[page]
+    } else {
+      frame == old_table[page]
+    }
+  }
+}
+
+// The page after the last one whose change stands.
+pub spec fn Call.standing_end(self) -> Int { @request.first_page + @changes.size - @undos.size }
+
+// Whether this call is `before` after one more undo slice, which turned `old_table` into
+// `new_table`.
+pub spec fn Call.undid_slice(
+  self,
+  before: Call,
+  old_table: [Frame],
+  new_table: [Frame],
+  budget: Int,
+) -> Bool {
+  undone = before.undos.size
+  now_undone = min(undone + max(budget, 1), before.changes.size)
+
+  @request == before.request
+    and @changes == before.changes
+    and @slices == before.slices
+    and @undo_slices == before.undo_slices + [now_undone - undone]
+    and @undos.size == now_undone
+    and now_undone > undone
+    and @undos[..undone] == before.undos
+    and (if now_undone == @changes.size {
+      @ending() is some(:cancelled)
+    } else {
+      @ending() is none
+    })
+    and undid_only(@undos, undone, before.standing_end(), old_table, new_table)
+}
+
+// The table has been given the undos from number `undone` on, which are for the pages just below
+// `top`, and nothing else.
+pub spec fn undid_only(
+  undos: [Change],
+  undone: Int,
+  top: Int,
+  old_table: [Frame],
+  new_table: [Frame],
+) -> Bool {
+  new_table.size == old_table.size and every page, frame in new_table {
+    position = undone + top - 1 - page
+    if 0 <= undone <= position < undos.size {
+      undos[position].new_frame == frame and undos[position].old_frame == old_table[page]
     } else {
       frame == old_table[page]
     }

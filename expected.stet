@@ -7,23 +7,29 @@ import ./cookie as cookies { Reason }
 import ./host as hosts { Refusal, Report }
 import ./request as requests { Frame, PageTable, Request }
 import ./scenario as scenarios { Problem, Replay, Scenario, Step }
+import ./writes as all_writes { Write, after_undoing, frame_of, writes_of }
 
 // `old_frames` has what each remapped page held just before, from the request's first page on.
+// `undos` has the frames that each undo's page held just before and just after.
 pub spec data ExpectedCall {
   request: Request,
   ending: Ending? = none,
   slices: List<Int> = [],
   old_frames: List<Frame> = [],
+  undo_slices: List<Int> = [],
+  undos: List<(Frame, Frame)> = [],
 }
 
-// A scenario's report so far.
+// A scenario's report so far, and what an undo goes by: the declared tables and every change.
 pub spec data Expected {
+  declared: List<PageTable>,
+  writes: List<Write> = [],
   page_tables: List<PageTable>,
   calls: List<ExpectedCall>,
   refusals: List<Refusal> = [],
 }
 
-// The pages and new frames of the changes are left to `CallReport.is_sound`.
+// The changes' pages and new frames, and the undos' pages, are left to `CallReport.is_sound`.
 pub spec fn Expected.is_reported(self, report: Report) -> Bool {
   report.page_tables == @page_tables
     and report.refusals == @refusals
@@ -33,6 +39,8 @@ pub spec fn Expected.is_reported(self, report: Report) -> Bool {
         and call.ending == @calls[i].ending
         and call.slices == @calls[i].slices
         and call.changes.map(change => change.old_frame) == @calls[i].old_frames
+        and call.undo_slices == @calls[i].undo_slices
+        and call.undos.map(undo => (undo.old_frame, undo.new_frame)) == @calls[i].undos
     }
 }
 
@@ -56,7 +64,7 @@ pub spec fn after_steps(scenario: Scenario, count: Int) -> Expected {
     after_steps(scenario, count - 1).after_step(step)
   } else {
     queued = scenario.requests.map(request => ExpectedCall { request })
-    Expected { page_tables: scenario.page_tables, calls: queued }
+    Expected { declared: scenario.page_tables, page_tables: scenario.page_tables, calls: queued }
   }
 }
 
@@ -83,20 +91,23 @@ pub spec fn Expected.after_step(self, step: Step) -> Expected {
   match step {
     :run(call, budget) => @after_slice(Int(call), budget)
     :drop(call) => @after_ending(Int(call), :abandoned)
-    :cancel(_, _) => self  // Undoing is yet to be described here.
+    :cancel(call, budget) => @after_undo_slice(Int(call), budget)
     :replay(replay) => match refusal_of(replay, @calls[Int(replay.cookie_from)]) {
       some(reason) => Expected {
         ..self,
         refusals: @refusals + [Refusal { guest: replay.guest, call: replay.call, reason }],
       }
+      none if replay.cancels => @after_undo_slice(Int(replay.call), replay.budget)
       none => @after_slice(Int(replay.call), replay.budget)
     }
   }
 }
 
-// Every slice returns a cookie, apart from the one that finishes its call.
+// Every slice returns a cookie, apart from the one that finishes its call or undoes its last
+// change.
 pub spec fn ExpectedCall.cookie_count(self) -> Int {
-  if @ending is some(:finished) { @slices.size - 1 } else { @slices.size }
+  slice_count = @slices.size + @undo_slices.size
+  if @ending is some(:finished | :cancelled) { slice_count - 1 } else { slice_count }
 }
 
 // `owner` is the call that returned the cookie.
@@ -105,6 +116,7 @@ spec fn refusal_of(replay: Replay, owner: ExpectedCall) -> Reason? {
   if replay.call != replay.cookie_from { return :other_request }
   if owner.ending is some(:finished) { return :call_finished }
   if owner.ending is some(:abandoned) { return :call_abandoned }
+  if owner.ending is some(:cancelled) { return :call_cancelled }
   if replay.cookie_index is some(index) and index < owner.cookie_count() - 1 {
     return :stale_cookie
   }
@@ -120,8 +132,23 @@ spec fn Expected.after_ending(self, index: Int, ending: Ending) -> Expected {
 
 spec fn ExpectedCall.pages_left(self) -> Int { max(@request.page_count - @old_frames.size, 0) }
 
-// A slice remaps the request's next pages, as many as its budget allows and at least one.
+spec fn ExpectedCall.undos_left(self) -> Int {
+  max(@request.page_count - @pages_left() - @undos.size, 0)
+}
+
+// Once a call has begun undoing, it never goes forward again.
 pub spec fn Expected.after_slice(self, index: Int, budget: Int) -> Expected {
+  require 0 <= index < @calls.size
+
+  if @calls[index].undo_slices.is_empty() {
+    @after_forward_slice(index, budget)
+  } else {
+    @after_undo_slice(index, budget)
+  }
+}
+
+// A slice remaps the request's next pages, as many as its budget allows and at least one.
+pub spec fn Expected.after_forward_slice(self, index: Int, budget: Int) -> Expected {
   require 0 <= index < @calls.size
 
   call = @calls[index]
@@ -136,7 +163,7 @@ pub spec fn Expected.after_slice(self, index: Int, budget: Int) -> Expected {
   from = request.first_page + request.page_count - call.pages_left()
   to = from + page_count
   advanced = ExpectedCall {
-    request,
+    ..call,
     ending: if page_count == call.pages_left() { :finished } else { none },
     slices: call.slices + [page_count],
     old_frames: call.old_frames + page_table[from..to],
@@ -145,8 +172,48 @@ pub spec fn Expected.after_slice(self, index: Int, budget: Int) -> Expected {
   remapped = with_pages(page_table, request, from, to)
   Expected {
     ..self,
+    writes: @writes + writes_of(index, request, from, to),
     page_tables: @page_tables.with_item_at(guest, remapped),
     calls: @calls.with_item_at(index, advanced),
+  }
+}
+
+// An undo slice undoes the call's changes, last first, as many as its budget allows and at least
+// one. Each leaves its page with the frame of the latest change that still stands, or its declared
+// frame.
+pub spec fn Expected.after_undo_slice(self, index: Int, budget: Int) -> Expected {
+  require 0 <= index < @calls.size
+
+  call = @calls[index]
+  if call.request.first_fault(@page_tables) is some(fault) {
+    return @after_ending(index, :rejected(fault))
+  }
+
+  guest = Int(call.request.guest)
+  page_table = @page_tables[guest]
+  count = min(max(budget, 1), call.undos_left())
+  to = call.request.first_page + call.undos_left()
+  from = to - count
+  writes = after_undoing(@writes, index, from)
+  restored = range_list(0, page_table.size).map(page => if from <= page < to {
+    frame_of(writes, @declared, guest, page)
+  } else {
+    page_table[page]
+  })
+
+  unwound = ExpectedCall {
+    ..call,
+    ending: if count == call.undos_left() { :cancelled } else { none },
+    undo_slices: call.undo_slices + [count],
+    undos: call.undos
+      + range_list(0, count).map(i => (page_table[to - 1 - i], restored[to - 1 - i])),
+  }
+
+  Expected {
+    ..self,
+    writes,
+    page_tables: @page_tables.with_item_at(guest, restored),
+    calls: @calls.with_item_at(index, unwound),
   }
 }
 
@@ -164,7 +231,9 @@ spec fn with_pages(page_table: [Frame], request: Request, from: Int, to: Int) ->
 
 // A limit on how often a call still has to run. The 1 is for a call that's rejected.
 spec fn Expected.slices_left(self, index: Int) -> Int {
-  if @calls.get(index) is some(call) and call.ending is none { call.pages_left() + 1 } else { 0 }
+  call = @calls.get(index) else return 0
+  if call.ending is not none { return 0 }
+  if call.undo_slices.is_empty() { call.pages_left() + 1 } else { call.undos_left() + 1 }
 }
 
 pub spec fn Expected.after_finishing(self, index: Int, budget: Int) -> Expected {

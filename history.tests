@@ -1,5 +1,3 @@
-import ./request { Request }
-
 // Three calls have each changed page 0, to frames 70, 80 and 90 in that order. Returns the page's
 // frame after each of them undoes that, in the order given.
 fn frames_after_undoing(order: [Size]) -> List<Frame> {
@@ -9,7 +7,7 @@ fn frames_after_undoing(order: [Size]) -> List<Frame> {
     var call =
       Call.new(Request { first_page: 0, page_count: 2, first_frame: Frame(70 + 10 * index) })
     call.run_slice(edit page_table, budget: 1)
-    history.record(CallId(index), guest: 0, call.changes)
+    history.record(CallId(index), call.request, from: 0, to: 1)
     all_calls.push(call)
   }
 

@@ -1,10 +1,11 @@
 // The simulated hypervisor, which runs calls one slice at a time and decides who may resume them.
 
-import ./call as calls { Call, CallId, CallReport, Ending }
+import ./call as calls { Call, CallId, CallReport, Change, Ending }
 import ./cookie as cookies { Attempt, Cookie, Reason }
-import ./history as histories { History }
-import ./remapped { Remapped, accounts_for }
+import ./history as histories { History, are_made_by }
+import ./remapped { Remapped, accounts_for, have_same_sizes, is_listed }
 import ./request as requests { GuestId, PageTable, Rejection, Request }
+import ./writes as all_writes { Write, after_undoing, result_in, writes_of }
 
 // What the guest gets back from a hypercall.
 pub type Outcome = finished | cancelled | preempted(Cookie) | rejected(Rejection) | refused(Reason)
@@ -28,14 +29,17 @@ pub type Host {
     if call.ending() is some(:rejected(_)) { not call.request.fits(@page_tables) }
   }
 
-  // However the calls take turns or overlap, their changes account for every page.
-  claim accounts_for(remapped_by(@calls), @history.declared, @page_tables)
+  // However the calls take turns or overlap, the history has just their changes, and each page has
+  // the frame of its latest change that still stands, or else its declared frame.
+  claim are_made_by(@history.writes, @calls) and has_every_change(@history.writes, @calls)
+  claim have_same_sizes(@history.declared, @page_tables)
+  claim result_in(@history.writes, @history.declared, @page_tables)
 
 // Makes a host with one guest for each page table. It refuses the cookies of any host with another
 // key, so keep the key from the guests, or one could get a matching cookie from a host of its own.
 pub fn Host.new(key: Int, take page_tables: List<PageTable>) -> Host {
   claim result.key == key and result.page_tables == old page_tables
-  claim result.history.declared == old page_tables
+  claim result.history.declared == old page_tables and result.history.writes.is_empty()
   claim result.calls.is_empty() and result.refusals.is_empty()
 
   Host { key, history: History.new(page_tables), page_tables, refusals: [], calls: [] }
@@ -47,6 +51,7 @@ pub fn Host.submit(edit self, request: Request) -> CallId {
   claim @calls[Int(result)].request == request and @calls[Int(result)].is_queued()
   claim @keeps_calls_but(old self, result)
   claim @page_tables == old @page_tables and @refusals == old @refusals
+  claim @history.writes == old @history.writes
 
   id = CallId(@calls.size)
   @calls.push(Call.new(request))
@@ -101,10 +106,12 @@ pub fn Host.resume(
   cookie: Cookie,
   budget: Size,
 ) -> Outcome {
-  claim if (old self).accepts(guest, call, cookie) {
+  claim if not (old self).accepts(guest, call, cookie) {
+    @refused(old self, guest, call, result)
+  } else if (old @calls)[Int(call)].undos.is_empty() {
     @ran_slice(old self, call, budget, result)
   } else {
-    @refused(old self, guest, call, result)
+    @undid_slice(old self, call, budget, result)
   }
 
   claim if result is :refused(reason) {
@@ -132,6 +139,20 @@ pub fn Host.cancel(
   cookie: Cookie,
   budget: Size,
 ) -> Outcome {
+  claim if (old self).accepts(guest, call, cookie) {
+    @undid_slice(old self, call, budget, result)
+  } else {
+    @refused(old self, guest, call, result)
+  }
+
+  claim if result is :refused(reason) {
+    reason == cookies.first_true_reason(cookie, Attempt { host_key: @key, guest, call }, @calls)
+  }
+
+  claim every other, page_table in @page_tables {
+    other == Int(guest) or page_table == (old @page_tables)[other]
+  }
+
   match cookies.refusal(cookie, Attempt { host_key: @key, guest, call }, @calls) {
     some(reason) => @refuse(guest, call, reason)
     none => @undo_slice(call, budget)
@@ -155,6 +176,7 @@ pub fn Host.shut_down(take self) -> Report {
   claim every i, report in result.calls { report.describes((old @calls)[i]) }
   claim result.accounts_for(old @history.declared)
 
+  proof standing_changes_account_for_tables(self)
   Host { key: _, page_tables, refusals, calls: all_calls, history: _ } = take self
   var reports = List<CallReport>()
   for call in take all_calls { reports.push(call.into_report()) }
@@ -169,19 +191,24 @@ fn Host.refuse(edit self, guest: GuestId, call: CallId, reason: Reason) -> Outco
 
 fn Host.run_slice(edit self, id: CallId, budget: Size) -> Outcome {
   proved require Int(id) < @calls.size and @calls[Int(id)].ending() is none
-  proved require @calls[Int(id)].request.fits(@page_tables)
+  proved require @calls[Int(id)].request.fits(@page_tables) and not @calls[Int(id)].has_undone()
 
   claim @ran_slice(old self, id, budget, result)
 
   edit call = @calls[Int(id)]
-  done = call.changes.size
+  from = call.request.first_page + call.changes.size
   call.run_slice(edit @page_tables[Int(call.request.guest)], budget)
-  @history.record(id, call.request.guest, call.changes[done..])
+  @history.record(id, call.request, from, to: call.request.first_page + call.changes.size)
   if call.ending() is some(:finished) { return :finished }
   :preempted(cookies.issue(@key, id, call.request, call.slice_count()))
 }
 
 fn Host.undo_slice(edit self, id: CallId, budget: Size) -> Outcome {
+  proved require Int(id) < @calls.size and @calls[Int(id)].ending() is none
+  proved require not @calls[Int(id)].slices.is_empty()
+
+  claim @undid_slice(old self, id, budget, result)
+
   frames = @history.undo(id, @calls[Int(id)].next_to_undo(budget), @calls)
   edit call = @calls[Int(id)]
   call.undo_slice(edit @page_tables[Int(call.request.guest)], frames)
@@ -189,17 +216,80 @@ fn Host.undo_slice(edit self, id: CallId, budget: Size) -> Outcome {
   :preempted(cookies.issue(@key, id, call.request, call.slice_count()))
 }
 
-spec fn remapped_by(all_calls: [Call]) -> [Remapped] {
-  all_calls.map(call => Remapped { guest: call.request.guest, changes: call.changes })
+// No change that a call lists is missing from the writes.
+spec fn has_every_change(writes: [Write], all_calls: [Call]) -> Bool {
+  every i, call in all_calls {
+    every change in call.changes {
+      any write in writes { write.call == i and write.page == change.page }
+    }
+  }
 }
 
-// The report's changes are what turned `first_tables` into its page tables.
+spec fn remapped_by(all_calls: [Call]) -> [Remapped] {
+  all_calls.map(call => Remapped {
+    guest: call.request.guest,
+    changes: standing(call.changes, call.undos),
+  })
+}
+
+// The undos take back the last changes.
+spec fn standing(changes: [Change], undos: [Change]) -> [Change] {
+  changes[..max(changes.size - undos.size, 0)]
+}
+
+// This says less than the host's claims do, but a report has no history to say more with.
+proof fn standing_changes_account_for_tables(host: Host) {
+  spec listed = remapped_by(host.calls)
+  spec writes = host.history.writes
+  claim accounts_for(listed, host.history.declared, host.page_tables)
+
+  prove every guest, page_table in host.page_tables {
+    every page, frame in page_table {
+      frame == host.history.declared[guest][page] or is_listed(listed, guest, page, frame)
+    }
+  } by {
+    latest_write_is_listed(host, guest, page)
+  }
+
+  prove every i, call in listed {
+    every k, change in call.changes { is_changed(host, listed, Int(call.guest), change.page) }
+  } by {
+    prove change == host.calls[i].changes[k]
+    prove any write in writes { write.call == i and write.page == change.page }
+    latest_write_is_listed(host, Int(call.guest), change.page)
+  }
+}
+
+spec fn is_changed(host: Host, listed: [Remapped], guest: Int, page: Int) -> Bool {
+  host.page_tables.get(guest)?.get(page) is some(frame) and is_listed(listed, guest, page, frame)
+}
+
+proof fn latest_write_is_listed(host: Host, guest: Int, page: Int) {
+  spec writes = host.history.writes
+  spec listed = remapped_by(host.calls)
+  claim if writes.any(write => write.stands and write.is_to(guest, page)) {
+    is_changed(host, listed, guest, page)
+  }
+
+  if writes.find_last_where(write => write.stands and write.is_to(guest, page)) is some(latest) {
+    write = writes[latest]
+    change = listed[write.call].changes[page - host.calls[write.call].request.first_page]
+    prove change.page == page and change.new_frame == write.frame
+    prove host.page_tables[guest][page] == write.frame
+  }
+}
+
+// The report's changes that still stand are what turned `first_tables` into its page tables.
 pub spec fn Report.accounts_for(self, first_tables: [PageTable]) -> Bool {
-  listed = @calls.map(call => Remapped { guest: call.request.guest, changes: call.changes })
+  listed = @calls.map(call => Remapped {
+    guest: call.request.guest,
+    changes: standing(call.changes, call.undos),
+  })
+
   accounts_for(listed, first_tables, @page_tables)
 }
 
-// Whether this guest can resume this call with this cookie.
+// Whether this guest can resume or cancel this call with this cookie.
 pub spec fn Host.accepts(self, guest: GuestId, call: CallId, cookie: Cookie) -> Bool {
   cookies.is_current(cookie, Attempt { host_key: @key, guest, call }, @calls)
 }
@@ -212,6 +302,36 @@ pub spec fn Host.is_issuer_of(self, cookie: Cookie, request: Request, call: Int)
 
 // All that has happened since `before` is one slice of this call, which returned `outcome`.
 pub spec fn Host.ran_slice(self, before: Host, id: CallId, budget: Int, outcome: Outcome) -> Bool {
+  if not @only_ran(before, id, outcome) { return false }
+  call = @calls[Int(id)]
+  earlier = before.calls[Int(id)]
+  guest = Int(call.request.guest)
+
+  call.ran_slice(earlier, before.page_tables[guest], @page_tables[guest], budget)
+    and call.request.fits(@page_tables)
+    and @history.writes
+      == before.history.writes
+        + writes_of(Int(id), call.request, earlier.standing_end(), call.standing_end())
+}
+
+// The same, for an undo slice. The Host's own claims say which frames that leaves in its pages.
+pub spec fn Host.undid_slice(
+  self,
+  before: Host,
+  id: CallId,
+  budget: Int,
+  outcome: Outcome,
+) -> Bool {
+  if not @only_ran(before, id, outcome) { return false }
+  call = @calls[Int(id)]
+  guest = Int(call.request.guest)
+
+  call.undid_slice(before.calls[Int(id)], before.page_tables[guest], @page_tables[guest], budget)
+    and @history.writes == after_undoing(before.history.writes, Int(id), call.standing_end())
+}
+
+// No other call or guest has changed since `before`, and `outcome` says where this call now is.
+spec fn Host.only_ran(self, before: Host, id: CallId, outcome: Outcome) -> Bool {
   index = Int(id)
   if index >= @calls.size or @calls.size != before.calls.size { return false }
   call = @calls[index]
@@ -220,14 +340,14 @@ pub spec fn Host.ran_slice(self, before: Host, id: CallId, budget: Int, outcome:
   @keeps_calls_but(before, id)
     and @refusals == before.refusals
     and guest < @page_tables.size == before.page_tables.size
-    and call.ran_slice(before.calls[index], before.page_tables[guest], @page_tables[guest], budget)
     and (every other, page_table in @page_tables {
       other == guest or page_table == before.page_tables[other]
     })
     and match outcome {
       :finished => call.ending() is some(:finished)
+      :cancelled => call.ending() is some(:cancelled)
       :preempted(cookie) => @accepts(call.request.guest, id, cookie)
-      :cancelled | :rejected(_) | :refused(_) => false
+      :rejected(_) | :refused(_) => false
     }
 }
 
@@ -244,6 +364,8 @@ pub spec fn Host.refused(
     and @page_tables == before.page_tables
     and identical(@calls, before.calls)
     and @key == before.key
+    and @history.writes == before.history.writes
+    and @history.declared == before.history.declared
 }
 
 // All that has happened since `before` is that this call was given this ending.
@@ -254,6 +376,9 @@ pub spec fn Host.ended(self, before: Host, id: CallId, ending: Ending) -> Bool {
     and @calls[index].request == before.calls[index].request
     and @calls[index].changes == before.calls[index].changes
     and @calls[index].slices == before.calls[index].slices
+    and @calls[index].undos == before.calls[index].undos
+    and @calls[index].undo_slices == before.calls[index].undo_slices
+    and @history.writes == before.history.writes
     and @keeps_calls_but(before, id)
     and @page_tables == before.page_tables
     and @refusals == before.refusals
@@ -261,6 +386,7 @@ pub spec fn Host.ended(self, before: Host, id: CallId, ending: Ending) -> Bool {
 
 pub spec fn Host.keeps_calls_but(self, before: Host, id: CallId) -> Bool {
   @key == before.key
+    and @history.declared == before.history.declared
     and @calls.size >= before.calls.size
     and every i, call in before.calls { i == Int(id) or identical(@calls[i], call) }
 }

@@ -42,7 +42,7 @@ pub fn cookie_works_once(
   for action in later {
     // The call has gone past the slice that the cookie names, and it never goes back.
     invariant Int(call) < host.calls.size
-      and cookies.issued_after(cookie) < host.calls[Int(call)].slices.size
+      and cookies.issued_after(cookie) < host.calls[Int(call)].slice_count()
 
     _ = apply(edit host, action)
   }
@@ -195,7 +195,9 @@ pub fn guest_gets_its_range(edit host: Host, request: Request, budgets: [Size]) 
   while outcome is :preempted(cookie) {
     spec current = host.calls[Int(call)]
 
-    invariant current.request == request and current.slices.size == resumptions + 1
+    invariant current.request == request
+      and current.slices.size == resumptions + 1
+      and not current.has_undone()
     invariant has_remapped(request, current.changes.size, before, host.page_tables[guest])
     invariant match outcome {
       :preempted(latest) => host.accepts(request.guest, call, latest)
@@ -226,7 +228,7 @@ pub fn nothing_is_preempted_by_default(page_tables: List<PageTable>, batch: List
 proof fn each_runs_once(queued: Expected, count: Int, budget: Int) {
   require 0 <= count <= queued.calls.size
   require every call in queued.calls {
-    call.slices.is_empty() and call.request.page_count <= budget
+    call.slices.is_empty() and call.undo_slices.is_empty() and call.request.page_count <= budget
   }
 
   spec finished = queued.after_finishing_first(count, budget)

@@ -4,7 +4,7 @@
 import ./call { Change }
 import ./request as requests { GuestId, PageTable }
 
-// The changes that one call has made to its guest's table.
+// The changes that one call has made to its guest's table, and hasn't undone.
 pub spec data Remapped { guest: GuestId, changes: List<Change> }
 
 // Whether one of the calls lists a change that maps this guest's page to this frame.

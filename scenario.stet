@@ -70,19 +70,25 @@ pub fn Scenario.run(self) -> Report fails BadStep {
     @can_play_first(step) and expected.problem_at(self, step) == problem
   }
 
-  // No schedule or replay keeps a valid request from finishing, unless its guest drops the cookie.
+  // No schedule or replay keeps a valid request from finishing, unless its guest drops the cookie
+  // or cancels the call.
   claim if succeeds {
     every i, call in result.calls {
       match call.ending {
         :finished => call.request.fits(@page_tables) and not drops(@schedule, i)
-        :cancelled => false
+        :cancelled => call.request.fits(@page_tables) and not drops(@schedule, i)
         :abandoned => drops(@schedule, i)
         :rejected(_) => not call.request.fits(@page_tables)
       }
     }
   }
 
-  // No listed change is missing from the tables, and no page has changed without being listed.
+  // Nothing is undone unless the call's own guest asked to cancel it, with one of its cookies.
+  claim if succeeds {
+    every i, call in result.calls { call.undos.is_empty() or cancels(@schedule, i, call.request) }
+  }
+
+  // No change that stands is missing from the tables, and no page has changed without being listed.
   claim if succeeds { result.accounts_for(@page_tables) }
 
   // A stolen or misdirected cookie never goes unreported, and only a replay is ever refused.
@@ -116,7 +122,7 @@ pub fn Scenario.run(self) -> Report fails BadStep {
 type Player { host: Host, issued: List<List<Cookie>> }
   claim @issued.size == @host.calls.size
 
-  // Each slice's cookie is kept, in order, apart from a slice that finished its call.
+  // Each slice's cookie is kept, in order, apart from a slice that ended its call.
   claim every i, call in @host.calls {
     @issued[i].size == summary_of(call).cookie_count() and every n, cookie in @issued[i] {
       @host.is_issuer_of(cookie, call.request, i) and cookies.issued_after(cookie) == n + 1
@@ -136,6 +142,7 @@ type Player { host: Host, issued: List<List<Cookie>> }
 fn Player.new(page_tables: [PageTable], batch: [Request]) -> Player {
   claim result.host.page_tables == page_tables and result.host.calls.size == batch.size
   claim result.host.history.declared == page_tables and result.host.refusals.is_empty()
+  claim result.host.history.writes.is_empty()
   claim every i, call in result.host.calls { call.request == batch[i] and call.is_queued() }
 
   // No cookie enters or leaves a scenario, so any key will do.
@@ -176,7 +183,7 @@ fn Player.play(edit self, step: Step) fails Problem {
 fn Player.replay(edit self, replay: Replay) fails Problem {
   spec before = (old self).so_far()
   spec step = Step.replay(replay)
-  claim @follows(old self, [])
+  claim @follows(old self, [step])
   claim if succeeds {
     before.problem(step) is none and @so_far() == before.after_step(step)
   }
@@ -192,6 +199,8 @@ fn Player.replay(edit self, replay: Replay) fails Problem {
     @host.resume(replay.guest, replay.call, cookie, replay.budget)
   }
 
+  proof slice_is_as_expected(old @host, @host, replay.call, replay.budget, outcome)
+  proof undo_is_as_expected(old @host, @host, replay.call, replay.budget, outcome)
   if outcome is :preempted(next) { @issued[Int(replay.call)].push(next) }
 }
 
@@ -229,6 +238,8 @@ fn Player.run_slice(edit self, call: CallId, budget: Size) {
     none => @host.start(call, budget)
   }
 
+  proof slice_is_as_expected(old @host, @host, call, budget, outcome)
+  proof undo_is_as_expected(old @host, @host, call, budget, outcome)
   if outcome is :preempted(cookie) { @issued[index].push(cookie) }
 }
 
@@ -253,11 +264,33 @@ spec fn Scenario.is_misuse(self, replay: Replay) -> Bool {
 }
 
 // What the host has done, in the form that expected.stet uses.
-spec fn Player.so_far(self) -> Expected {
+spec fn Player.so_far(self) -> Expected { done_by(@host) }
+
+spec fn done_by(host: Host) -> Expected {
   Expected {
-    page_tables: @host.page_tables,
-    calls: @host.calls.map(call => summary_of(call)),
-    refusals: @host.refusals,
+    declared: host.history.declared,
+    writes: host.history.writes,
+    page_tables: host.page_tables,
+    calls: host.calls.map(call => summary_of(call)),
+    refusals: host.refusals,
+  }
+}
+
+proof fn slice_is_as_expected(
+  before: Host,
+  after: Host,
+  id: CallId,
+  budget: Int,
+  outcome: Outcome,
+) {
+  claim if after.ran_slice(before, id, budget, outcome) {
+    done_by(after) == done_by(before).after_forward_slice(Int(id), budget)
+  }
+}
+
+proof fn undo_is_as_expected(before: Host, after: Host, id: CallId, budget: Int, outcome: Outcome) {
+  claim if after.undid_slice(before, id, budget, outcome) {
+    done_by(after) == done_by(before).after_undo_slice(Int(id), budget)
   }
 }
 
@@ -267,6 +300,8 @@ spec fn summary_of(call: Call) -> ExpectedCall {
     ending: call.ending(),
     slices: call.slices,
     old_frames: call.changes.map(change => change.old_frame),
+    undo_slices: call.undo_slices,
+    undos: call.undos.map(undo => (undo.old_frame, undo.new_frame)),
   }
 }
 
@@ -274,24 +309,46 @@ spec fn drops(steps: [Step], index: Int) -> Bool {
   any step in steps { step is :drop(call) and Int(call) == index }
 }
 
+spec fn cancels(steps: [Step], index: Int, request: Request) -> Bool {
+  any step in steps {
+    match step {
+      :cancel(call, _) => Int(call) == index
+      :replay(replay) => replay.cancels
+        and replay.guest == request.guest
+        and Int(replay.call) == index
+        and replay.cookie_from == replay.call
+      :run(_, _) | :drop(_) => false
+    }
+  }
+}
+
 spec fn is_abandoned(call: Call) -> Bool { call.ending() is some(:abandoned) }
 
 // A limit on how often a call's guest still has to run it. The 1 is for a call that's rejected.
 spec fn slices_left(call: Call) -> Int {
-  if call.ending() is none { call.request.page_count - call.changes.size + 1 } else { 0 }
+  if call.ending() is not none { return 0 }
+  if call.has_undone() {
+    call.changes.size - call.undos.size
+  } else {
+    call.request.page_count - call.changes.size + 1
+  }
 }
 
-// The host has the scenario's guests and requests, and has abandoned just what `played` drops.
+// The host has the scenario's guests and requests, has abandoned just what `played` drops, and has
+// only undone what it cancels.
 spec fn Player.is_playing(self, scenario: Scenario, played: [Step]) -> Bool {
   have_same_sizes(@host.page_tables, scenario.page_tables)
     and @host.history.declared == scenario.page_tables
     and @host.calls.size == scenario.requests.size
     and every i, call in @host.calls {
-      call.request == scenario.requests[i] and is_abandoned(call) == drops(played, i)
+      call.request == scenario.requests[i]
+        and is_abandoned(call) == drops(played, i)
+        and (call.undos.is_empty() or cancels(played, i, call.request))
     }
 }
 
-// Since `before`, no call has been reopened, and those that were abandoned are what `played` drops.
+// Since `before`, no call has been reopened, those that were abandoned are what `played` drops, and
+// any that began undoing is one that it cancels.
 spec fn Player.follows(self, before: Player, played: [Step]) -> Bool {
   have_same_sizes(@host.page_tables, before.host.page_tables)
     and @host.history.declared == before.host.history.declared
@@ -301,5 +358,6 @@ spec fn Player.follows(self, before: Player, played: [Step]) -> Bool {
       call.request == earlier.request
         and (earlier.ending() is none or call.ending() is not none)
         and is_abandoned(call) == (is_abandoned(earlier) or drops(played, i))
+        and (call.undos.is_empty() or earlier.has_undone() or cancels(played, i, call.request))
     }
 }
