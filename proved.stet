@@ -13,6 +13,7 @@ pub type Action =
   | submit(Request)
   | start(CallId, Size)
   | resume(GuestId, CallId, Cookie, Size)
+  | cancel(GuestId, CallId, Cookie, Size)
   | abandon(CallId)
 
 // Returns what the guest gets back, if the action is a hypercall.
@@ -21,15 +22,35 @@ fn apply(edit host: Host, action: Action) -> Outcome? {
     :submit(request) => _ = host.submit(request)
     :start(call, budget) => return host.start(call, budget)
     :resume(guest, call, cookie, budget) => return host.resume(guest, call, cookie, budget)
+    :cancel(guest, call, cookie, budget) => return host.cancel(guest, call, cookie, budget)
     :abandon(call) => host.abandon(call)
   }
 
   none
 }
 
-// A cookie that has resumed its call never does so again, whatever happens in between.
+// A guest presents a cookie, either to resume a call or to cancel it.
+pub type Wish = resume | cancel
+
+fn hand_back(
+  edit host: Host,
+  wish: Wish,
+  guest: GuestId,
+  call: CallId,
+  cookie: Cookie,
+  budget: Size,
+) -> Outcome {
+  match wish {
+    :resume => host.resume(guest, call, cookie, budget)
+    :cancel => host.cancel(guest, call, cookie, budget)
+  }
+}
+
+// A cookie that has resumed or cancelled its call never does either again, whatever happens in
+// between.
 pub fn cookie_works_once(
   edit host: Host,
+  wishes: (Wish, Wish),
   guest: GuestId,
   call: CallId,
   cookie: Cookie,
@@ -38,7 +59,7 @@ pub fn cookie_works_once(
 ) -> Bool {
   claim result
 
-  if host.resume(guest, call, cookie, budget) is :refused(_) { return true }
+  if hand_back(edit host, wishes.0, guest, call, cookie, budget) is :refused(_) { return true }
   for action in later {
     // The call has gone past the slice that the cookie names, and it never goes back.
     invariant Int(call) < host.calls.size
@@ -47,7 +68,7 @@ pub fn cookie_works_once(
     _ = apply(edit host, action)
   }
 
-  host.resume(guest, call, cookie, budget) is :refused(_)
+  hand_back(edit host, wishes.1, guest, call, cookie, budget) is :refused(_)
 }
 
 // Once `start` has been given a call, it never runs that call again, so there's no going on without
@@ -74,12 +95,13 @@ pub fn call_starts_once(
   host.start(call, budgets.1) is :refused(_)
 }
 
-// Whatever happens after a request is preempted, its cookie resumes nothing else, for nobody else.
+// Whatever happens after a request is preempted, its cookie works for no other call or guest.
 pub fn cookie_is_only_for_its_call(
   edit host: Host,
   request: Request,
   budget: Size,
   later: [Action],
+  wish: Wish,
   guest: GuestId,
   other: CallId,
 ) -> Bool {
@@ -90,7 +112,7 @@ pub fn cookie_is_only_for_its_call(
   for action in later { _ = apply(edit host, action) }
 
   (guest == request.guest and other == call)
-    or host.resume(guest, other, cookie, budget) is :refused(_)
+    or hand_back(edit host, wish, guest, other, cookie, budget) is :refused(_)
 }
 
 // A host refuses the cookie that a host with another key has just returned, whatever each of them
@@ -100,6 +122,7 @@ pub fn cookie_is_only_for_its_host(
   page_tables: (List<PageTable>, List<PageTable>),
   earlier: (List<Action>, List<Action>),
   issuing: Action,
+  wish: Wish,
   guest: GuestId,
   call: CallId,
   budget: Size,
@@ -116,17 +139,18 @@ pub fn cookie_is_only_for_its_host(
 
   var host = Host.new(keys.1, page_tables.1)
   for action in earlier.1 { _ = apply(edit host, action) }
-  is_refused = host.resume(guest, call, cookie, budget) is :refused(_)
+  is_refused = hand_back(edit host, wish, guest, call, cookie, budget) is :refused(_)
   _ = host.shut_down()
   is_refused
 }
 
-// A cookie only ever resumes the pages and frames that it was returned for, on any host, even one
+// A cookie only ever works for the pages and frames that it was returned for, on any host, even one
 // with the same key.
 pub fn cookie_is_only_for_its_request(
   edit issuer: Host,
   issuing: Action,
   edit host: Host,
+  wish: Wish,
   guest: GuestId,
   call: CallId,
   budget: Size,
@@ -134,17 +158,19 @@ pub fn cookie_is_only_for_its_request(
   claim result
 
   some(:preempted(cookie)) = apply(edit issuer, issuing) else return true
-  (:start(preempted, _) | :resume(_, preempted, _, _)) = issuing else return true
+  (:start(preempted, _) | :resume(_, preempted, _, _) | :cancel(_, preempted, _, _)) =
+    issuing else return true
 
-  host.resume(guest, call, cookie, budget) is :refused(_)
+  hand_back(edit host, wish, guest, call, cookie, budget) is :refused(_)
     or host.calls[Int(call)].request == issuer.calls[Int(preempted)].request
 }
 
-// Once a call has ended, no cookie resumes it, and its list of changes is final.
+// Once a call has ended, no cookie resumes or cancels it, and its changes and undos are final.
 pub fn ended_call_stays_ended(
   edit host: Host,
   call: CallId,
   later: [Action],
+  wish: Wish,
   guest: GuestId,
   cookie: Cookie,
   budget: Size,
@@ -154,15 +180,17 @@ pub fn ended_call_stays_ended(
   spec before = old host.calls[Int(call)]
   claim result
   claim host.calls[Int(call)].changes == before.changes
+    and host.calls[Int(call)].undos == before.undos
 
   for action in later {
     invariant Int(call) < host.calls.size and host.calls[Int(call)].ending() == before.ending()
     invariant host.calls[Int(call)].changes == before.changes
+      and host.calls[Int(call)].undos == before.undos
 
     _ = apply(edit host, action)
   }
 
-  host.resume(guest, call, cookie, budget) is :refused(_)
+  hand_back(edit host, wish, guest, call, cookie, budget) is :refused(_)
 }
 
 // Whatever is done to a host, its report's changes account for the tables that it ends with.
@@ -211,6 +239,92 @@ pub fn guest_gets_its_range(edit host: Host, request: Request, budgets: [Size]) 
   }
 
   resumptions
+}
+
+// Whatever is done to a host, a call's undos are never taken back, and it only gains some when its
+// own guest presents its latest cookie. The first of those times is a cancel.
+pub fn only_its_guest_undoes_a_call(edit host: Host, call: CallId, action: Action) {
+  require Int(call) < host.calls.size
+
+  spec before = old host.calls[Int(call)]
+  claim before.undos.is_prefix_of(host.calls[Int(call)].undos)
+  claim host.calls[Int(call)].undos == before.undos or match action {
+    :cancel(guest, named, cookie, _) | :resume(guest, named, cookie, _) => {
+      guest == before.request.guest
+        and named == call
+        and (old host).is_issuer_of(cookie, before.request, Int(call))
+        and cookies.issued_after(cookie) == before.slices.size + before.undo_slices.size
+        and (action is :cancel(_, _, _, _) or not before.undos.is_empty())
+    }
+    :submit(_) | :start(_, _) | :abandon(_) => false
+  }
+
+  _ = apply(edit host, action)
+}
+
+// Once a cancel has been accepted, the call never makes another change, and never finishes.
+pub fn cancelled_call_never_goes_forward(
+  edit host: Host,
+  guest: GuestId,
+  call: CallId,
+  cookie: Cookie,
+  budget: Size,
+  later: [Action],
+) {
+  proved require host.accepts(guest, call, cookie)
+
+  spec before = old host.calls[Int(call)]
+  claim host.calls[Int(call)].changes == before.changes
+  claim host.calls[Int(call)].ending() is not some(:finished)
+
+  _ = host.cancel(guest, call, cookie, budget)
+  for action in later {
+    invariant Int(call) < host.calls.size and host.calls[Int(call)].has_undone()
+    invariant host.calls[Int(call)].changes == before.changes
+
+    _ = apply(edit host, action)
+  }
+}
+
+// A guest that cancels a preempted call, and hands back each cookie, gets the tables back just as
+// they were before it started, whatever other calls had left in them. It takes no more undo slices
+// than the call had done pages, however the host slices it.
+pub fn guest_gets_its_table_back(
+  edit host: Host,
+  request: Request,
+  budget: Size,
+  undo_budgets: [Size],
+) -> Outcome {
+  proved require request.fits(host.page_tables)
+  require max(budget, 1) < request.page_count and undo_budgets.size >= request.page_count
+
+  claim terminates
+  claim result is :cancelled and host.page_tables == old host.page_tables
+  claim host.calls[old host.calls.size].undo_slices.size <= max(budget, 1)
+
+  spec earlier = host.history.writes
+  call = host.submit(request)
+  var outcome = host.start(call, budget), undo_count = 0
+  while outcome is :preempted(cookie) {
+    spec current = host.calls[Int(call)]
+
+    invariant current.changes.size == max(budget, 1) and current.undo_slices.size == undo_count
+    invariant earlier.is_prefix_of(host.history.writes)
+      and every i, write in host.history.writes { (write.call == Int(call)) == (i >= earlier.size) }
+
+    invariant match outcome {
+      :preempted(latest) => host.accepts(request.guest, call, latest)
+      :cancelled => current.ending() is some(:cancelled)
+      else => false
+    }
+
+    decreases max(budget, 1) - undo_count
+
+    outcome = host.cancel(request.guest, call, cookie, undo_budgets[undo_count])
+    undo_count += 1
+  }
+
+  outcome
 }
 
 // With no schedule and no default budget, no request is preempted, however long it is.
