@@ -89,11 +89,7 @@ fn History.link_all(edit self) {
     invariant are_runs_from(@unlinked[i..], @writes, @links.size)
     invariant are_chains(@heads, @links, @writes, @declared)
 
-    spec start = @links.size
     for page in run.from..run.to {
-      invariant @links.size == start + page - run.from
-      invariant are_chains(@heads, @links, @writes, @declared)
-
       covers = replace(edit @heads[Int(run.guest)][page], @links.size)
       @links.push(Link { call: run.call, covers })
     }

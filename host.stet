@@ -240,7 +240,6 @@ spec fn standing(changes: [Change], undos: [Change]) -> [Change] {
 // This says less than the host's claims do, but a report has no history to say more with.
 proof fn standing_changes_account_for_tables(host: Host) {
   spec listed = remapped_by(host.calls)
-  spec writes = host.history.writes
   claim accounts_for(listed, host.history.declared, host.page_tables)
 
   prove every guest, page_table in host.page_tables {
@@ -255,11 +254,13 @@ proof fn standing_changes_account_for_tables(host: Host) {
     every k, change in call.changes { is_changed(host, listed, Int(call.guest), change.page) }
   } by {
     prove change == host.calls[i].changes[k]
-    prove any write in writes { write.call == i and write.page == change.page }
+
+    // The change has a write that stands, so its page has a latest one.
     latest_write_is_listed(host, Int(call.guest), change.page)
   }
 }
 
+// The page has a frame that one of the calls lists for it.
 spec fn is_changed(host: Host, listed: [Remapped], guest: Int, page: Int) -> Bool {
   host.page_tables.get(guest)?.get(page) is some(frame) and is_listed(listed, guest, page, frame)
 }
@@ -275,7 +276,6 @@ proof fn latest_write_is_listed(host: Host, guest: Int, page: Int) {
     write = writes[latest]
     change = listed[write.call].changes[page - host.calls[write.call].request.first_page]
     prove change.page == page and change.new_frame == write.frame
-    prove host.page_tables[guest][page] == write.frame
   }
 }
 

@@ -276,6 +276,7 @@ spec fn done_by(host: Host) -> Expected {
   }
 }
 
+// What the host claims of a slice, in each direction, is what expected.stet says of one.
 proof fn slice_is_as_expected(
   before: Host,
   after: Host,
@@ -309,6 +310,7 @@ spec fn drops(steps: [Step], index: Int) -> Bool {
   any step in steps { step is :drop(call) and Int(call) == index }
 }
 
+// Some step has the call's own guest ask to cancel it, with one of its own cookies.
 spec fn cancels(steps: [Step], index: Int, request: Request) -> Bool {
   any step in steps {
     match step {
