@@ -64,6 +64,7 @@ refuses type-mismatch '_ = hypercall.Cookie(1)'
 refuses not-listed '_ = cookies.issue(1, call, Request { first_page: 0, page_count: 2, first_frame: 70 }, 1)'
 refuses private-field '_ = host.key'
 refuses private-field '_ = host.calls.size'
+refuses private-field '_ = host.history'
 refuses private-field 'host.page_tables[0][0] = 10'
 refuses private-field 'host.refusals.clear()'
 refuses unmet-trait '_ = (copy host).shut_down()'
