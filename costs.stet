@@ -1,0 +1,51 @@
+// What each page takes out of a slice's budget, and so where the slice is preempted.
+
+import ./request as requests { GuestId, Page }
+
+// A page that takes `cost` out of a slice's budget, to remap or to undo. Other pages take 1.
+pub data SlowPage { guest: GuestId = 0, page: Page, cost: Size }
+
+// A call remaps its pages from the first one up, and undoes them from the last one down.
+pub type Direction = up | down
+
+// An entry for a guest or a page that doesn't exist is kept too, since no slice ever looks it up.
+pub type Costs { by_page: Map<(GuestId, Page), Size> }
+
+pub fn Costs.new(slow_pages: [SlowPage]) -> Costs {
+  var by_page = Map<(GuestId, Page), Size>()
+  for slow in slow_pages { by_page[(slow.guest, slow.page)] = max(slow.cost, 1) }
+
+  Costs { by_page }
+}
+
+// The number of pages in a slice, when its call has the guest's pages from `from` up to `to` left.
+// It's at least one, even if the budget won't pay for that, or the call might never end.
+pub fn Costs.slice_size(
+  self,
+  guest: GuestId,
+  from: Page,
+  to: Page,
+  direction: Direction,
+  budget: Size,
+) -> Size {
+  proved require from < to
+
+  if budget == Size.largest() { return to - from }
+
+  // A host with no slow pages doesn't pay for looking them up.
+  if @by_page.is_empty() { return min(max(budget, 1), to - from) }
+
+  var budget_left = budget
+  for taken in 0..to - from {
+    page = match direction {
+      :up => from + taken
+      :down => to - 1 - taken
+    }
+
+    cost = @by_page.get((guest, page)) else 1
+    if cost > budget_left { return max(taken, 1) }
+    budget_left -= cost
+  }
+
+  to - from
+}
