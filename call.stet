@@ -1,5 +1,6 @@
 // One request's progress through its pages, slice by slice. Nothing else writes to a page table.
 
+import ./costs as page_costs { Costs }
 import ./request { Frame, Page, PageTable, Rejection, Request }
 
 // A request's position among those that the host has been given.
@@ -67,16 +68,16 @@ pub fn Call.has_undone(self) -> Bool { not @undo_slices.is_empty() }
 // The changes that haven't been undone. They're the call's first ones.
 pub fn Call.standing(self) -> [Change] { @changes[..@changes.size - @undos.size] }
 
-// Remaps up to `budget` more pages. A budget of 0 still does one, since a host that's always short
-// of time would otherwise never finish.
-pub fn Call.run_slice(edit self, edit page_table: PageTable, budget: Size) {
+// Remaps as many more pages as `budget` pays for, and at least one.
+pub fn Call.run_slice(edit self, edit page_table: PageTable, costs: Costs, budget: Size) {
   proved require @ending() is none and not @has_undone() and @request.fits_table(page_table.size)
 
   claim @ran_slice(old self, old page_table, page_table, budget)
 
   if edit @stage is :open(progress) {
     pages_left = @request.page_count - @changes.size
-    page_count = min(max(budget, 1), pages_left)
+    from = progress.next_page
+    page_count = costs.slice_size(@request.guest, from, to: from + pages_left, :up, budget)
     for _ in 0..page_count {
       // The table and the list of changes stay in step, one page at a time.
       invariant wrote_only(@request, @changes, (old @changes).size, old page_table, page_table)
@@ -93,8 +94,15 @@ pub fn Call.run_slice(edit self, edit page_table: PageTable, budget: Size) {
   }
 }
 
-// The changes that an undo slice takes back: the last `budget` that stand, and at least one.
-pub fn Call.next_to_undo(self, budget: Size) -> [Change] { @standing().last_items(max(budget, 1)) }
+// The changes that an undo slice takes back: the last ones that stand, as many as `budget` pays
+// for, and at least one.
+pub fn Call.next_to_undo(self, costs: Costs, budget: Size) -> [Change] {
+  proved require not @standing().is_empty()
+
+  from = @request.first_page
+  to = from + @standing().size
+  @standing().last_items(costs.slice_size(@request.guest, from, to, :down, budget))
+}
 
 // Undoes the last changes that stand, last first. `frames` has what each of their pages is left
 // with, in the pages' order. The call can't tell that by itself, since other calls may overlap it.

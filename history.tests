@@ -1,3 +1,5 @@
+import ./costs { Costs }
+
 // Three calls have each changed page 0, to frames 70, 80 and 90 in that order. Returns the page's
 // frame after each of them undoes that, in the order given.
 fn frames_after_undoing(order: [Size]) -> List<Frame> {
@@ -6,7 +8,7 @@ fn frames_after_undoing(order: [Size]) -> List<Frame> {
   for index in 0..3 {
     var call =
       Call.new(Request { first_page: 0, page_count: 2, first_frame: Frame(70 + 10 * index) })
-    call.run_slice(edit page_table, budget: 1)
+    call.run_slice(edit page_table, Costs.new([]), budget: 1)
     history.record(CallId(index), call.request, from: 0, to: 1)
     all_calls.push(call)
   }

@@ -2,6 +2,7 @@
 
 import ./call as calls { Call, CallId, CallReport, Change, Ending }
 import ./cookie as cookies { Attempt, Cookie, Reason }
+import ./costs as page_costs { Costs, SlowPage }
 import ./history as histories { History, are_made_by }
 import ./remapped { Remapped, accounts_for, have_same_sizes, is_listed }
 import ./request as requests { GuestId, PageTable, Rejection, Request }
@@ -23,6 +24,7 @@ pub type Host {
   pub readonly refusals: List<Refusal>,
   internal readonly calls: List<Call>,
   internal readonly history: History,
+  internal readonly costs: Costs,
 }
   claim every call in @calls { call.slices.is_empty() or call.request.fits(@page_tables) }
   claim every call in @calls {
@@ -37,12 +39,14 @@ pub type Host {
 
 // Makes a host with one guest for each page table. It refuses the cookies of any host with another
 // key, so keep the key from the guests, or one could get a matching cookie from a host of its own.
-pub fn Host.new(key: Int, take page_tables: List<PageTable>) -> Host {
+// A page that isn't among `slow_pages` takes 1 out of a slice's budget.
+pub fn Host.new(key: Int, take page_tables: List<PageTable>, slow_pages: [SlowPage] = []) -> Host {
   claim result.key == key and result.page_tables == old page_tables
   claim result.history.declared == old page_tables and result.history.writes.is_empty()
   claim result.calls.is_empty() and result.refusals.is_empty()
 
-  Host { key, history: History.new(page_tables), page_tables, refusals: [], calls: [] }
+  costs = Costs.new(slow_pages)
+  Host { key, history: History.new(page_tables), costs, page_tables, refusals: [], calls: [] }
 }
 
 // Queues a request without running any of it. Ids count up from 0.
@@ -58,7 +62,7 @@ pub fn Host.submit(edit self, request: Request) -> CallId {
   id
 }
 
-// Runs a call's first slice, which remaps up to `budget` pages, and always at least one.
+// Runs a call's first slice, which remaps the pages that `budget` pays for, and at least one.
 pub fn Host.start(edit self, call: CallId, budget: Size) -> Outcome {
   require Int(call) < @calls.size
 
@@ -130,8 +134,8 @@ pub fn Host.resume(
   }
 }
 
-// Checks `cookie` as `resume` does, and then runs an undo slice. That undoes up to `budget` of the
-// call's changes, last first, and always at least one.
+// Checks `cookie` as `resume` does, and then runs an undo slice. That undoes the call's changes,
+// last first, as many as `budget` pays for and always at least one.
 pub fn Host.cancel(
   edit self,
   guest: GuestId,
@@ -177,7 +181,7 @@ pub fn Host.shut_down(take self) -> Report {
   claim result.accounts_for(old @history.declared)
 
   proof standing_changes_account_for_tables(self)
-  Host { key: _, page_tables, refusals, calls: all_calls, history: _ } = take self
+  Host { key: _, page_tables, refusals, calls: all_calls, history: _, costs: _ } = take self
   var reports = List<CallReport>()
   for call in take all_calls { reports.push(call.into_report()) }
 
@@ -197,7 +201,7 @@ fn Host.run_slice(edit self, id: CallId, budget: Size) -> Outcome {
 
   edit call = @calls[Int(id)]
   from = call.request.first_page + call.changes.size
-  call.run_slice(edit @page_tables[Int(call.request.guest)], budget)
+  call.run_slice(edit @page_tables[Int(call.request.guest)], @costs, budget)
   @history.record(id, call.request, from, to: call.request.first_page + call.changes.size)
   if call.ending() is some(:finished) { return :finished }
   :preempted(cookies.issue(@key, id, call.request, call.slice_count()))
@@ -209,7 +213,7 @@ fn Host.undo_slice(edit self, id: CallId, budget: Size) -> Outcome {
 
   claim @undid_slice(old self, id, budget, result)
 
-  frames = @history.undo(id, @calls[Int(id)].next_to_undo(budget), @calls)
+  frames = @history.undo(id, @calls[Int(id)].next_to_undo(@costs, budget), @calls)
   edit call = @calls[Int(id)]
   call.undo_slice(edit @page_tables[Int(call.request.guest)], frames)
   if call.ending() is some(:cancelled) { return :cancelled }

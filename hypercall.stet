@@ -9,6 +9,7 @@ must terminate
 
 import ./call
 import ./cookie
+import ./costs
 import ./host
 import ./request
 import ./scenario
@@ -19,6 +20,8 @@ pub type Frame = request.Frame
 pub type PageTable = request.PageTable
 pub type Request = request.Request
 pub type Rejection = request.Rejection
+
+pub type SlowPage = costs.SlowPage
 
 pub type CallId = call.CallId
 pub type Change = call.Change

@@ -65,6 +65,7 @@ refuses not-listed '_ = cookies.issue(1, call, Request { first_page: 0, page_cou
 refuses private-field '_ = host.key'
 refuses private-field '_ = host.calls.size'
 refuses private-field '_ = host.history'
+refuses private-field '_ = host.costs'
 refuses private-field 'host.page_tables[0][0] = 10'
 refuses private-field 'host.refusals.clear()'
 refuses unmet-trait '_ = (copy host).shut_down()'
