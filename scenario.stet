@@ -2,28 +2,31 @@
 
 import ./call as calls { Call, CallId }
 import ./cookie as cookies { Cookie }
+import ./costs { SlowPage }
 import ./expected { Expected, ExpectedCall }
 import ./host as hosts { Host, Outcome, Refusal, Report }
 import ./remapped { have_same_sizes }
 import ./request as requests { GuestId, PageTable, Request }
 
 // A guest's id is its position in `page_tables`, and a call's is its position in `requests`. After
-// the schedule, each call that's still open runs to its end, in the batch's order, in slices of
-// `default_budget` pages. Without that field, those calls aren't preempted again.
+// the schedule, each call that's still open runs to its end, in the batch's order, with
+// `default_budget` for each slice. Without that field, those calls aren't preempted again. A page
+// that isn't among `slow_pages` takes 1 out of a slice's budget.
 pub data Scenario {
   page_tables: List<PageTable>,
   requests: List<Request>,
   schedule: List<Step> = [],
   default_budget: Size = Size.largest(),
+  slow_pages: List<SlowPage> = [],
 }
 
 pub type Step =
   // The call's guest starts it, or resumes it with its latest cookie, and the host preempts it
-  // after `budget` pages. A call that has begun undoing goes on undoing.
+  // after the pages that `budget` pays for. A call that has begun undoing goes on undoing.
   | run(call: CallId, budget: Size)
   // The call's guest drops its latest cookie, so the call is abandoned.
   | drop(call: CallId)
-  // The call's guest cancels it with its latest cookie, and up to `budget` changes are undone.
+  // The call's guest cancels it with its latest cookie, and an undo slice runs with `budget`.
   | cancel(call: CallId, budget: Size)
   // Some guest presents a cookie that a call returned earlier. If the host happens to accept it,
   // the slice runs.
@@ -94,7 +97,7 @@ pub fn Scenario.run(self) -> Report fails BadStep {
   // A stolen or misdirected cookie never goes unreported, and only a replay is ever refused.
   claim if succeeds { @reports_misuse(@schedule, result.refusals) }
 
-  var player = Player.new(@page_tables, @requests)
+  var player = Player.new(@page_tables, @slow_pages, @requests)
   for index, step in @schedule {
     invariant player.is_playing(self, @schedule[..index])
     invariant player.so_far() == expected.after_steps(self, index) and @can_play_first(index)
@@ -139,14 +142,14 @@ type Player { host: Host, issued: List<List<Cookie>> }
     }
   }
 
-fn Player.new(page_tables: [PageTable], batch: [Request]) -> Player {
+fn Player.new(page_tables: [PageTable], slow_pages: [SlowPage], batch: [Request]) -> Player {
   claim result.host.page_tables == page_tables and result.host.calls.size == batch.size
   claim result.host.history.declared == page_tables and result.host.refusals.is_empty()
   claim result.host.history.writes.is_empty()
   claim every i, call in result.host.calls { call.request == batch[i] and call.is_queued() }
 
   // No cookie enters or leaves a scenario, so any key will do.
-  var host = Host.new(key: 0, copy page_tables)
+  var host = Host.new(key: 0, copy page_tables, slow_pages)
   for request in batch { _ = host.submit(request) }
 
   Player { host, issued: List.filled_by(batch.size, _ => List<Cookie>()) }
