@@ -1,10 +1,11 @@
 // Compares the package with a slow model that's written from SPEC.md and NOTES.md, and shares none
 // of its code. The model keeps a list of the pages that each call has left, and never works out a
-// position. For each page, it keeps the changes that still stand, and an undo deletes one.
+// position. For each page, it keeps the changes that still stand, and an undo deletes one. It
+// adds up what a slice has spent, and reads through the slow pages for each cost.
 
 import hypercall {
   BadStep, CallId, CallReport, Change, Ending, Frame, GuestId, PageTable, Problem, Reason, Refusal,
-  Rejection, Replay, Report, Request, Scenario, Step,
+  Rejection, Replay, Report, Request, Scenario, SlowPage, Step,
 }
 import random { Rng }
 
@@ -26,10 +27,22 @@ type Standing { call: Int, frame: Frame }
 type Model {
   declared: List<PageTable>,
   tables: List<PageTable>,
+  slow_pages: List<SlowPage>,
   calls: List<ModelCall>,
   refusals: List<Refusal> = [],
   standing: Map<(GuestId, Size), List<Standing>> = Map(),
 }
+
+fn cost_in(slow_pages: [SlowPage], guest: GuestId, page: Size) -> i128 {
+  var cost = 1
+  for slow in slow_pages {
+    if slow.guest == guest and slow.page == page { cost = slow.cost }
+  }
+
+  if cost == 0 { 1 } else { cost }
+}
+
+fn is_over(spent: i128, budget: Size) -> Bool { spent > budget and budget != Size.largest() }
 
 fn Model.begin(edit self, index: Int) -> Rejection? {
   edit call = @calls[index]
@@ -58,18 +71,20 @@ fn Model.slice(edit self, index: Int, budget: Size) {
 
   edit call = @calls[index]
   edit page_table = @tables[Int(call.request.guest)]
-  var spent = 0
+  var spent: i128 = 0, size = 0
   loop {
     (page, frame) = call.left.remove(0)
     call.changes.push(Change { page, old_frame: page_table[page], new_frame: frame })
     page_table[page] = frame
     call.to_undo.push(page)
     @standing.get_or_insert((call.request.guest, page), []).push(Standing { call: index, frame })
-    spent += 1
-    if call.left.is_empty() or spent >= budget { break }
+    size += 1
+    spent += cost_in(@slow_pages, call.request.guest, page)
+    (next, _) = call.left.first() else break
+    if is_over(spent + cost_in(@slow_pages, call.request.guest, next), budget) { break }
   }
 
-  call.slices.push(spent)
+  call.slices.push(size)
   if call.left.is_empty() { call.ending = :finished } else { call.cookie_count += 1 }
 }
 
@@ -77,18 +92,20 @@ fn Model.undo_slice(edit self, index: Int, budget: Size) {
   edit call = @calls[index]
   guest = call.request.guest
   edit page_table = @tables[Int(guest)]
-  var spent = 0
+  var spent: i128 = 0, size = 0
   while call.to_undo.pop() is some(page) {
     edit standing = @standing.get((guest, page)) else panic("the call changed this page")
     standing.retain(change => change.call != index)
     frame = standing.last()?.frame else @declared[Int(guest)][page]
     call.undos.push(Change { page, old_frame: page_table[page], new_frame: frame })
     page_table[page] = frame
-    spent += 1
-    if spent >= budget { break }
+    size += 1
+    spent += cost_in(@slow_pages, guest, page)
+    next = call.to_undo.last() else break
+    if is_over(spent + cost_in(@slow_pages, guest, next), budget) { break }
   }
 
-  call.undo_slices.push(spent)
+  call.undo_slices.push(size)
   if call.to_undo.is_empty() { call.ending = :cancelled } else { call.cookie_count += 1 }
 }
 
@@ -165,14 +182,21 @@ fn bad_step_in(scenario: Scenario) -> BadStep? {
 
 // A step that the model can't play has to be the package's mistake too. It's then left out, so that
 // the rest of the schedule is still tried.
-fn compare(tables: List<PageTable>, requests: List<Request>, steps: [Step], default_budget: Size) {
+fn compare(
+  tables: List<PageTable>,
+  requests: List<Request>,
+  steps: [Step],
+  default_budget: Size,
+  slow_pages: [SlowPage] = [],
+) {
   var model = Model {
     declared: tables,
     tables,
+    slow_pages,
     calls: requests.map(request => ModelCall { request }),
   }
 
-  var scenario = Scenario { page_tables: tables, requests, default_budget }
+  var scenario = Scenario { page_tables: tables, requests, default_budget, slow_pages }
   for step in steps {
     scenario.schedule.push(step)
     model.play(step) catch problem {
@@ -218,8 +242,17 @@ fn Move.step(self) -> Step {
   }
 }
 
-test "any batch agrees with the model" (drafts: List<Draft>, moves: List<Move>, budget: UpTo7) {
-  compare(two_guests, drafts.map(draft => draft.request()), moves.map(move => move.step()), budget)
+test "any batch agrees with the model" (
+  drafts: List<Draft>,
+  moves: List<Move>,
+  budget: UpTo7,
+  costs: List<(UpTo2, UpTo7, UpTo7)>,
+) {
+  requests = drafts.map(draft => draft.request())
+  steps = moves.map(move => move.step())
+  slow_pages = costs.map(((guest, page, cost)) => SlowPage { guest: GuestId(guest), page, cost })
+  compare(two_guests, requests, steps, budget)
+  compare(two_guests, requests, steps, budget, slow_pages)
 }
 
 // Generated schedules seldom present a call's own cookie, so this tries every short one.
@@ -289,7 +322,15 @@ test "scenarios with many guests, long requests and large budgets agree with the
 
   requests = List.filled_by(1 + rng.below(6), _ => random_request(edit rng, tables, busy))
   steps = List.filled_by(rng.below(24), _ => random_step(edit rng, requests))
-  compare(tables, requests, steps, any_scale(edit rng, 2000))
+  default_budget = any_scale(edit rng, 2000)
+  slow_pages = List.filled_by(rng.below(60), _ => SlowPage {
+    guest: GuestId(busy[rng.below(busy.size)]),
+    page: any_scale(edit rng, 1600),
+    cost: any_scale(edit rng, 3000),
+  })
+
+  compare(tables, requests, steps, default_budget)
+  compare(tables, requests, steps, default_budget, slow_pages)
 }
 
 // Many calls pile changes on the same few pages, while others are undoing theirs. The frames are
@@ -313,4 +354,27 @@ test "calls that overlap deeply, and cancel in any order, agree with the model" 
   })
 
   compare(two_guests, requests, steps, rng.below(3))
+}
+
+// Half of these are small, and the rest are at or just below the largest or half of it.
+fn small_or_huge(edit rng: Rng) -> Size {
+  if rng.below(2) == 0 { rng.below(8) } else { (Size.largest() >> rng.below(2)) - rng.below(3) }
+}
+
+test "costs and budgets up to the largest agree with the model, in both directions" (seed: u64) {
+  var rng = random.new(seed)
+  slow_pages = List.filled_by(rng.below(12), _ => SlowPage {
+    guest: GuestId(rng.below(3)),
+    page: rng.below(9),
+    cost: small_or_huge(edit rng),
+  })
+
+  requests = List.filled_by(8, _ => random_request(edit rng, two_guests, [0, 1]))
+  steps = List.filled_by(24, _ => {
+    call = CallId(rng.below(requests.size))
+    budget = small_or_huge(edit rng)
+    if rng.below(3) == 0 { Step.cancel(call, budget) } else { :run(call, budget) }
+  })
+
+  compare(two_guests, requests, steps, small_or_huge(edit rng), slow_pages)
 }
