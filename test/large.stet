@@ -1,7 +1,7 @@
-// Runs large scenarios with a preemption after every page, so that any work that grows with the
-// slices or calls so far would show.
+// Runs large scenarios with a preemption after every page or two, so that any work that grows with
+// the slices or calls so far would show.
 
-import hypercall { CallId, Frame, PageTable, Replay, Request, Scenario, Step }
+import hypercall { CallId, Frame, PageTable, Replay, Request, Scenario, SlowPage, Step }
 
 // This is 16 GiB in pages of 4 KiB.
 const page_count = 1 << 22
@@ -74,10 +74,28 @@ fn many_cancels(is_oldest_first: Bool) -> Bool {
     and report.page_tables == [[10, 11]]
 }
 
+// Each odd page of a million costs 3, so a budget of 4 pays for two pages, in either direction.
+fn many_slow_pages() -> Bool {
+  scenario = Scenario {
+    page_tables: [List.filled_by(1_000_000, page => Frame(page))],
+    requests: [Request { first_page: 0, page_count: 1_000_000, first_frame: 5_000_000 }],
+    default_budget: 4,
+    slow_pages: List.filled_by(500_000, i => SlowPage { page: 2 * i + 1, cost: 3 }),
+  }
+
+  forward = scenario.run().calls[0]
+  undone = Scenario { ..scenario, schedule: [:run(0, 1_999_996), :cancel(0, 4)] }.run()
+  forward.ending == :finished
+    and forward.slices == List.filled(500_000, Size(2))
+    and undone.calls[0].undo_slices == List.filled(499_999, Size(2))
+    and undone.page_tables == scenario.page_tables
+}
+
 fn main() {
   if not one_long_request() { panic("the long request's report is wrong") }
   if not many_requests() { panic("the large batch's report is wrong") }
   if not one_long_cancel() { panic("the long cancel's report is wrong") }
+  if not many_slow_pages() { panic("the report with many slow pages is wrong") }
   for is_oldest_first in [true, false] {
     if not many_cancels(is_oldest_first) { panic("the report of many cancels is wrong") }
   }
