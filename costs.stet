@@ -20,7 +20,7 @@ pub fn Costs.new(slow_pages: [SlowPage]) -> Costs {
 
 // The number of pages in a slice, when its call has the guest's pages from `from` up to `to` left.
 // It's at least one, even if the budget won't pay for that, or the call might never end.
-pub fn Costs.slice_size(
+pub inline fn Costs.slice_size(
   self,
   guest: GuestId,
   from: Page,
@@ -32,8 +32,21 @@ pub fn Costs.slice_size(
 
   if budget == Size.largest() { return to - from }
 
-  // A host with no slow pages doesn't pay for looking them up.
+  // This is inline, so that a host with no slow pages doesn't pay for a call or a lookup.
   if @by_page.is_empty() { return min(max(budget, 1), to - from) }
+  max(@paid_for(guest, from, to, direction, budget), 1)
+}
+
+// The number of pages before the first that costs more than the budget has left.
+fn Costs.paid_for(
+  self,
+  guest: GuestId,
+  from: Page,
+  to: Page,
+  direction: Direction,
+  budget: Size,
+) -> Size {
+  proved require from < to
 
   var budget_left = budget
   for taken in 0..to - from {
@@ -43,7 +56,7 @@ pub fn Costs.slice_size(
     }
 
     cost = @by_page.get((guest, page)) else 1
-    if cost > budget_left { return max(taken, 1) }
+    if cost > budget_left { return taken }
     budget_left -= cost
   }
 
