@@ -1,5 +1,6 @@
 // One request's progress through its pages, slice by slice. Nothing else writes to a page table.
 
+import ./budget as budgets
 import ./costs as page_costs { Costs }
 import ./request { Frame, Page, PageTable, Rejection, Request }
 
@@ -72,7 +73,7 @@ pub fn Call.standing(self) -> [Change] { @changes[..@changes.size - @undos.size]
 pub fn Call.run_slice(edit self, edit page_table: PageTable, costs: Costs, budget: Size) {
   proved require @ending() is none and not @has_undone() and @request.fits_table(page_table.size)
 
-  claim @ran_slice(old self, old page_table, page_table, budget)
+  claim @ran_slice(old self, old page_table, page_table, (old self).next_slice_size(costs, budget))
 
   if edit @stage is :open(progress) {
     pages_left = @request.page_count - @changes.size
@@ -97,7 +98,9 @@ pub fn Call.run_slice(edit self, edit page_table: PageTable, costs: Costs, budge
 // The changes that an undo slice takes back: the last ones that stand, as many as `budget` pays
 // for, and at least one.
 pub fn Call.next_to_undo(self, costs: Costs, budget: Size) -> [Change] {
-  proved require not @standing().is_empty()
+  proved require not @standing().is_empty() and @standing_end() <= Size.largest()
+
+  claim result == @standing()[@standing().size - @next_undo_size(costs, budget)..]
 
   from = @request.first_page
   to = from + @standing().size
@@ -225,17 +228,31 @@ pub spec fn has_work_left(request: Request, changes: [Change], undos: [Change]) 
   changes.is_empty() or undos.size < changes.size < request.page_count
 }
 
-// Whether this call is `before` after one more slice, which turned `old_table` into `new_table`.
+// The number of pages that `budget` gets through, going up from the next one.
+pub spec fn Call.next_slice_size(self, costs: Costs, budget: Int) -> Int {
+  from = @request.first_page + @changes.size
+  to = @request.first_page + @request.page_count
+  budgets.slice_size(costs.slow_pages, Int(@request.guest), from, to, :up, budget)
+}
+
+// The same, going down from the last page whose change stands.
+pub spec fn Call.next_undo_size(self, costs: Costs, budget: Int) -> Int {
+  from = @request.first_page
+  budgets.slice_size(costs.slow_pages, Int(@request.guest), from, @standing_end(), :down, budget)
+}
+
+// Whether this call is `before` after one more slice of `size` pages, which turned `old_table` into
+// `new_table`.
 pub spec fn Call.ran_slice(
   self,
   before: Call,
   old_table: [Frame],
   new_table: [Frame],
-  budget: Int,
+  size: Int,
 ) -> Bool {
   request = before.request
   done = before.changes.size
-  now_done = min(done + max(budget, 1), request.page_count)
+  now_done = done + size
 
   @request == request
     and @slices.size == before.slices.size + 1
@@ -274,22 +291,22 @@ pub spec fn wrote_only(
 // The page after the last one whose change stands.
 pub spec fn Call.standing_end(self) -> Int { @request.first_page + @changes.size - @undos.size }
 
-// Whether this call is `before` after one more undo slice, which turned `old_table` into
-// `new_table`.
+// Whether this call is `before` after one more undo slice of `size` changes, which turned
+// `old_table` into `new_table`.
 pub spec fn Call.undid_slice(
   self,
   before: Call,
   old_table: [Frame],
   new_table: [Frame],
-  budget: Int,
+  size: Int,
 ) -> Bool {
   undone = before.undos.size
-  now_undone = min(undone + max(budget, 1), before.changes.size)
+  now_undone = undone + size
 
   @request == before.request
     and @changes == before.changes
     and @slices == before.slices
-    and @undo_slices == before.undo_slices + [now_undone - undone]
+    and @undo_slices == before.undo_slices + [size]
     and @undos.size == now_undone
     and now_undone > undone
     and @undos[..undone] == before.undos

@@ -1,5 +1,6 @@
 // What each page takes out of a slice's budget, and so where the slice is preempted.
 
+import ./budget as budgets { cost_of }
 import ./request as requests { GuestId, Page }
 
 // A page that takes `cost` out of a slice's budget, to remap or to undo. Other pages take 1.
@@ -9,13 +10,23 @@ pub data SlowPage { guest: GuestId = 0, page: Page, cost: Size }
 pub type Direction = up | down
 
 // An entry for a guest or a page that doesn't exist is kept too, since no slice ever looks it up.
-pub type Costs { by_page: Map<(GuestId, Page), Size> }
+pub type Costs {
+  pub readonly slow_pages: ProofOnly<List<SlowPage>>,
+  by_page: Map<(GuestId, Page), Size>,
+}
+  claim has_costs_of(@by_page, @slow_pages)
 
 pub fn Costs.new(slow_pages: [SlowPage]) -> Costs {
-  var by_page = Map<(GuestId, Page), Size>()
-  for slow in slow_pages { by_page[(slow.guest, slow.page)] = max(slow.cost, 1) }
+  claim result.slow_pages == slow_pages
 
-  Costs { by_page }
+  var by_page = Map<(GuestId, Page), Size>()
+  for i, slow in slow_pages {
+    invariant has_costs_of(by_page, slow_pages[..i])
+
+    by_page[(slow.guest, slow.page)] = max(slow.cost, 1)
+  }
+
+  Costs { slow_pages: proof_only(slow_pages), by_page }
 }
 
 // The number of pages in a slice, when its call has the guest's pages from `from` up to `to` left.
@@ -29,6 +40,8 @@ pub inline fn Costs.slice_size(
   budget: Size,
 ) -> Size {
   proved require from < to
+
+  claim result == budgets.slice_size(@slow_pages, Int(guest), from, to, direction, budget)
 
   if budget == Size.largest() { return to - from }
 
@@ -48,8 +61,17 @@ fn Costs.paid_for(
 ) -> Size {
   proved require from < to
 
+  spec in_all = budgets.paid_for(@slow_pages, Int(guest), from, to, direction, budget)
+  claim result == in_all
+
   var budget_left = budget
   for taken in 0..to - from {
+    invariant in_all
+      == taken + match direction {
+        :up => budgets.paid_for(@slow_pages, Int(guest), from + taken, to, :up, budget_left)
+        :down => budgets.paid_for(@slow_pages, Int(guest), from, to - taken, :down, budget_left)
+      }
+
     page = match direction {
       :up => from + taken
       :down => to - 1 - taken
@@ -61,4 +83,10 @@ fn Costs.paid_for(
   }
 
   to - from
+}
+
+spec fn has_costs_of(by_page: Map<(GuestId, Page), Size>, slow_pages: [SlowPage]) -> Bool {
+  by_page.is_empty() == slow_pages.is_empty() and every key: (GuestId, Page) {
+    (by_page.get(key) else 1) == cost_of(slow_pages, Int(key.0), key.1)
+  }
 }

@@ -2,8 +2,10 @@
 // no host and there are no cookies here, and a slice is one step, so it shares no logic with the
 // code. Keep it that way, or one slip could change both.
 
+import ./budget { slice_size }
 import ./call as calls { Ending }
 import ./cookie as cookies { Reason }
+import ./costs { SlowPage }
 import ./host as hosts { Refusal, Report }
 import ./request as requests { Frame, PageTable, Request }
 import ./scenario as scenarios { Problem, Replay, Scenario, Step }
@@ -20,8 +22,10 @@ pub spec data ExpectedCall {
   undos: List<(Frame, Frame)> = [],
 }
 
-// A scenario's report so far, and what an undo goes by: the declared tables and every change.
+// A scenario's report so far, and what its next slices go by: the slow pages, the declared tables
+// and every change.
 pub spec data Expected {
+  slow_pages: List<SlowPage>,
   declared: List<PageTable>,
   writes: List<Write> = [],
   page_tables: List<PageTable>,
@@ -64,7 +68,12 @@ pub spec fn after_steps(scenario: Scenario, count: Int) -> Expected {
     after_steps(scenario, count - 1).after_step(step)
   } else {
     queued = scenario.requests.map(request => ExpectedCall { request })
-    Expected { declared: scenario.page_tables, page_tables: scenario.page_tables, calls: queued }
+    Expected {
+      slow_pages: scenario.slow_pages,
+      declared: scenario.page_tables,
+      page_tables: scenario.page_tables,
+      calls: queued,
+    }
   }
 }
 
@@ -147,7 +156,7 @@ pub spec fn Expected.after_slice(self, index: Int, budget: Int) -> Expected {
   }
 }
 
-// A slice remaps the request's next pages, as many as its budget allows and at least one.
+// A slice remaps the request's next pages, as many as its budget pays for and at least one.
 pub spec fn Expected.after_forward_slice(self, index: Int, budget: Int) -> Expected {
   require 0 <= index < @calls.size
 
@@ -159,8 +168,8 @@ pub spec fn Expected.after_forward_slice(self, index: Int, budget: Int) -> Expec
 
   guest = Int(request.guest)
   page_table = @page_tables[guest]
-  page_count = min(max(budget, 1), call.pages_left())
   from = request.first_page + request.page_count - call.pages_left()
+  page_count = slice_size(@slow_pages, guest, from, from + call.pages_left(), :up, budget)
   to = from + page_count
   advanced = ExpectedCall {
     ..call,
@@ -178,7 +187,7 @@ pub spec fn Expected.after_forward_slice(self, index: Int, budget: Int) -> Expec
   }
 }
 
-// An undo slice undoes the call's changes, last first, as many as its budget allows and at least
+// An undo slice undoes the call's changes, last first, as many as its budget pays for and at least
 // one. Each leaves its page with the frame of the latest change that still stands, or its declared
 // frame.
 pub spec fn Expected.after_undo_slice(self, index: Int, budget: Int) -> Expected {
@@ -191,8 +200,8 @@ pub spec fn Expected.after_undo_slice(self, index: Int, budget: Int) -> Expected
 
   guest = Int(call.request.guest)
   page_table = @page_tables[guest]
-  count = min(max(budget, 1), call.undos_left())
   to = call.request.first_page + call.undos_left()
+  count = slice_size(@slow_pages, guest, call.request.first_page, to, :down, budget)
   from = to - count
   writes = after_undoing(@writes, index, from)
   restored = range_list(0, page_table.size).map(page => if from <= page < to {

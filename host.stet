@@ -44,6 +44,7 @@ pub fn Host.new(key: Int, take page_tables: List<PageTable>, slow_pages: [SlowPa
   claim result.key == key and result.page_tables == old page_tables
   claim result.history.declared == old page_tables and result.history.writes.is_empty()
   claim result.calls.is_empty() and result.refusals.is_empty()
+  claim result.costs.slow_pages == slow_pages
 
   costs = Costs.new(slow_pages)
   Host { key, history: History.new(page_tables), costs, page_tables, refusals: [], calls: [] }
@@ -310,8 +311,9 @@ pub spec fn Host.ran_slice(self, before: Host, id: CallId, budget: Int, outcome:
   call = @calls[Int(id)]
   earlier = before.calls[Int(id)]
   guest = Int(call.request.guest)
+  size = earlier.next_slice_size(before.costs, budget)
 
-  call.ran_slice(earlier, before.page_tables[guest], @page_tables[guest], budget)
+  call.ran_slice(earlier, before.page_tables[guest], @page_tables[guest], size)
     and call.request.fits(@page_tables)
     and @history.writes
       == before.history.writes
@@ -328,9 +330,11 @@ pub spec fn Host.undid_slice(
 ) -> Bool {
   if not @only_ran(before, id, outcome) { return false }
   call = @calls[Int(id)]
+  earlier = before.calls[Int(id)]
   guest = Int(call.request.guest)
+  size = earlier.next_undo_size(before.costs, budget)
 
-  call.undid_slice(before.calls[Int(id)], before.page_tables[guest], @page_tables[guest], budget)
+  call.undid_slice(earlier, before.page_tables[guest], @page_tables[guest], size)
     and @history.writes == after_undoing(before.history.writes, Int(id), call.standing_end())
 }
 
@@ -370,6 +374,7 @@ pub spec fn Host.refused(
     and @key == before.key
     and @history.writes == before.history.writes
     and @history.declared == before.history.declared
+    and @costs.slow_pages == before.costs.slow_pages
 }
 
 // All that has happened since `before` is that this call was given this ending.
@@ -391,6 +396,7 @@ pub spec fn Host.ended(self, before: Host, id: CallId, ending: Ending) -> Bool {
 pub spec fn Host.keeps_calls_but(self, before: Host, id: CallId) -> Bool {
   @key == before.key
     and @history.declared == before.history.declared
+    and @costs.slow_pages == before.costs.slow_pages
     and @calls.size >= before.calls.size
     and every i, call in before.calls { i == Int(id) or identical(@calls[i], call) }
 }

@@ -1,8 +1,10 @@
 // Laws about several calls to a Host. This file is only here for its proofs, and the package's
 // users can't import it.
 
+import ./budget { slice_size }
 import ./call as calls { CallId }
 import ./cookie as cookies { Cookie }
+import ./costs { SlowPage }
 import ./expected { Expected }
 import ./host as hosts { Host, Outcome, Report }
 import ./request as requests { GuestId, PageTable, Request }
@@ -120,6 +122,7 @@ pub fn cookie_is_only_for_its_call(
 pub fn cookie_is_only_for_its_host(
   keys: (Int, Int),
   page_tables: (List<PageTable>, List<PageTable>),
+  slow_pages: (List<SlowPage>, List<SlowPage>),
   earlier: (List<Action>, List<Action>),
   issuing: Action,
   wish: Wish,
@@ -131,13 +134,13 @@ pub fn cookie_is_only_for_its_host(
 
   claim result
 
-  var issuer = Host.new(keys.0, page_tables.0)
+  var issuer = Host.new(keys.0, page_tables.0, slow_pages.0)
   for action in earlier.0 { _ = apply(edit issuer, action) }
   outcome = apply(edit issuer, issuing)
   _ = issuer.shut_down()
   some(:preempted(cookie)) = outcome else return true
 
-  var host = Host.new(keys.1, page_tables.1)
+  var host = Host.new(keys.1, page_tables.1, slow_pages.1)
   for action in earlier.1 { _ = apply(edit host, action) }
   is_refused = hand_back(edit host, wish, guest, call, cookie, budget) is :refused(_)
   _ = host.shut_down()
@@ -197,11 +200,12 @@ pub fn ended_call_stays_ended(
 pub fn report_accounts_for_tables(
   key: Int,
   page_tables: List<PageTable>,
+  slow_pages: [SlowPage],
   actions: [Action],
 ) -> Report {
   claim result.accounts_for(page_tables)
 
-  var host = Host.new(key, page_tables)
+  var host = Host.new(key, page_tables, slow_pages)
   for action in actions { _ = apply(edit host, action) }
   host.shut_down()
 }
@@ -296,11 +300,17 @@ pub fn guest_gets_its_table_back(
   undo_budgets: [Size],
 ) -> Outcome {
   proved require request.fits(host.page_tables)
-  require max(budget, 1) < request.page_count and undo_budgets.size >= request.page_count
+  require undo_budgets.size >= request.page_count
 
+  spec end = request.first_page + request.page_count
+  spec done =
+    slice_size(old host.costs.slow_pages, Int(request.guest), request.first_page, end, :up, budget)
   claim terminates
-  claim result is :cancelled and host.page_tables == old host.page_tables
-  claim host.calls[old host.calls.size].undo_slices.size <= max(budget, 1)
+  claim if done < request.page_count {
+    result is :cancelled and host.page_tables == old host.page_tables
+  }
+
+  claim host.calls[old host.calls.size].undo_slices.size <= done
 
   spec earlier = host.history.writes
   call = host.submit(request)
@@ -308,17 +318,17 @@ pub fn guest_gets_its_table_back(
   while outcome is :preempted(cookie) {
     spec current = host.calls[Int(call)]
 
-    invariant current.changes.size == max(budget, 1) and current.undo_slices.size == undo_count
+    invariant current.changes.size == done and current.undo_slices.size == undo_count
     invariant earlier.is_prefix_of(host.history.writes)
       and every i, write in host.history.writes { (write.call == Int(call)) == (i >= earlier.size) }
 
     invariant match outcome {
       :preempted(latest) => host.accepts(request.guest, call, latest)
       :cancelled => current.ending() is some(:cancelled)
-      else => false
+      else => done == request.page_count
     }
 
-    decreases max(budget, 1) - undo_count
+    decreases done - undo_count
 
     outcome = host.cancel(request.guest, call, cookie, undo_budgets[undo_count])
     undo_count += 1
@@ -327,30 +337,31 @@ pub fn guest_gets_its_table_back(
   outcome
 }
 
-// With no schedule and no default budget, no request is preempted, however long it is.
-pub fn nothing_is_preempted_by_default(page_tables: List<PageTable>, batch: List<Request>) -> Report
-    fails BadStep {
+// With no schedule and no default budget, no request is preempted, however long or slow it is.
+pub fn nothing_is_preempted_by_default(
+  page_tables: List<PageTable>,
+  slow_pages: List<SlowPage>,
+  batch: List<Request>,
+) -> Report fails BadStep {
   claim succeeds and result.calls.size == batch.size
   claim succeeds and every call in result.calls { call.slices.size <= 1 }
 
-  scenario = Scenario { page_tables, requests: batch }
-  proof each_runs_once(expected.after_steps(scenario, 0), batch.size, scenario.default_budget)
+  scenario = Scenario { page_tables, requests: batch, slow_pages }
+  proof each_runs_once(expected.after_steps(scenario, 0), batch.size)
   scenario.run()
 }
 
-// If the budget covers every request, finishing the first `count` calls takes a slice each at most.
-proof fn each_runs_once(queued: Expected, count: Int, budget: Int) {
+// With the largest budget, finishing the first `count` calls takes a slice each at most.
+proof fn each_runs_once(queued: Expected, count: Int) {
   require 0 <= count <= queued.calls.size
-  require every call in queued.calls {
-    call.slices.is_empty() and call.undo_slices.is_empty() and call.request.page_count <= budget
-  }
+  require every call in queued.calls { call.slices.is_empty() and call.undo_slices.is_empty() }
 
-  spec finished = queued.after_finishing_first(count, budget)
+  spec finished = queued.after_finishing_first(count, Size.largest())
   claim finished.calls.size == queued.calls.size and every i, call in finished.calls {
     if i < count { call.slices.size <= 1 } else { call == queued.calls[i] }
   }
 
-  if count > 0 { each_runs_once(queued, count - 1, budget) }
+  if count > 0 { each_runs_once(queued, count - 1) }
 }
 
 // The request's first `done` pages have their new frames, and every other page is as it was.

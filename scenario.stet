@@ -145,7 +145,7 @@ type Player { host: Host, issued: List<List<Cookie>> }
 fn Player.new(page_tables: [PageTable], slow_pages: [SlowPage], batch: [Request]) -> Player {
   claim result.host.page_tables == page_tables and result.host.calls.size == batch.size
   claim result.host.history.declared == page_tables and result.host.refusals.is_empty()
-  claim result.host.history.writes.is_empty()
+  claim result.host.history.writes.is_empty() and result.host.costs.slow_pages == slow_pages
   claim every i, call in result.host.calls { call.request == batch[i] and call.is_queued() }
 
   // No cookie enters or leaves a scenario, so any key will do.
@@ -271,6 +271,7 @@ spec fn Player.so_far(self) -> Expected { done_by(@host) }
 
 spec fn done_by(host: Host) -> Expected {
   Expected {
+    slow_pages: host.costs.slow_pages,
     declared: host.history.declared,
     writes: host.history.writes,
     page_tables: host.page_tables,
