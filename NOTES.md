@@ -19,6 +19,7 @@
 
 ## Other rules
 - The caller chooses a host's key, and says which guest is calling. The host checks neither.
+- A request or a slow page that names no guest is guest 0's.
 - A request for no pages is rejected.
 - Requests may overlap and take turns. "Each page once" holds for each request.
 - A page table has no holes and never changes size. Several pages may map to one frame, even across guests.

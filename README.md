@@ -19,14 +19,14 @@ test "a second guest can't use the first one's cookie" {
   expect report.page_tables == [[10, 70, 71, 72], [20, 21]]
 }
 ```
-Guests and calls are numbered by their positions in `page_tables` and `requests`. A slice's budget is counted in pages, and a budget of 0 still does one.
+Guests and calls are numbered by their positions in `page_tables` and `requests`. Each page takes 1 out of a slice's budget, unless it's [slow](#make-some-pages-slow), and a budget of 0 still does one.
 
 | Step | What happens |
 |-|-|
 | `:run(call, budget)` | The call's guest starts it, or resumes it with its latest cookie. |
 | `:drop(call)` | The guest drops its latest cookie, and the call is abandoned. |
 | `:cancel(call, budget)` | The guest cancels the call with its latest cookie, and an undo slice runs. |
-| `:replay(Replay { guest, call, cookie_from })` | `guest` tries to resume `call` with the latest cookie that `cookie_from` returned. `cookie_index` picks an earlier one, counting from 0. With `cancels: true`, it tries to cancel instead. If the cookie is accepted, a slice of `budget` pages runs, by default 1. |
+| `:replay(Replay { guest, call, cookie_from })` | `guest` tries to resume `call` with the latest cookie that `cookie_from` returned. `cookie_index` picks an earlier one, counting from 0. With `cancels: true`, it tries to cancel instead. If the cookie is accepted, a slice runs with the replay's `budget`, by default 1. |
 
 After the schedule, each call that's still open runs to its end, in the batch's order. Set the scenario's `default_budget` to keep preempting those. `run` fails with a `BadStep` if a step names an unknown call, runs, drops or cancels one that has ended, or needs a cookie that wasn't issued.
 
@@ -51,6 +51,25 @@ test "a cancelled call leaves no trace, and another call keeps its work" {
 A cancel's cookie is checked just as for resuming, so a finished call can't be cancelled. An accepted cancel runs an undo slice at once, which undoes the call's changes, last first, as many as the budget allows and at least one. If some are left, the guest gets a new cookie, which carries on the call's numbering. The call never goes forward again: resuming it, cancelling it, a `:run` step and the end of the schedule all go on undoing. When no change is left, the call is cancelled. If it's dropped, abandoned or shut down before that, it ends as abandoned.
 
 A change stands until it's undone, even if its call is abandoned. An undo leaves its page with the frame of the latest change that still stands there, from any call, or with its declared frame if none does.
+
+## Make some pages slow
+```stet
+import local/hypercall { Request, Scenario, SlowPage }
+
+test "a slice stops before a page that it can't pay for" {
+  report = Scenario {
+    page_tables: [[10, 11, 12, 13, 14, 15]],
+    slow_pages: [SlowPage { guest: 0, page: 2, cost: 3 }],
+    requests: [Request { first_page: 0, page_count: 6, first_frame: 70 }],
+    default_budget: 4,
+  }.run()
+
+  expect report.calls[0].slices == [2, 2, 2]  // These cost 1 + 1, 3 + 1 and 1 + 1.
+}
+```
+A slice pays each page's cost out of its budget, and is preempted before a page that costs more than it has left. What's left over isn't carried to the next slice. A slice always does its first page, so one that costs more than the whole budget gets a slice to itself. Undoing a change costs the same as making it, and the report still counts slices in pages. The largest budget, `Size.largest()`, never preempts, whatever the costs, and it's what a scenario uses if it has no `default_budget`.
+
+A page that isn't listed costs 1, and a cost of 0 counts as 1. If a page is listed twice, the later entry wins. An entry for a guest or a page that doesn't exist has no effect. To give slow pages to a host that you drive yourself, write `Host.new(key, page_tables, slow_pages)`.
 
 ## Or write the guest yourself
 ```stet
@@ -82,10 +101,12 @@ A refusal has the `guest`, the `call` and the first `reason` that applies:
 | `:already_started` | `start` was given the same call again, even one that was rejected or cancelled. |
 
 ## What's proved
-These hold for any number of guests, pages and calls, and for any budget.
+These hold for any number of guests, pages and calls, and for any budget and any slow pages.
 
 **For every host,** whether a scenario or your own guest drives it:
 - A forward slice remaps the request's next pages, as many as its budget allows and at least one. It writes no other page of any guest, so it never redoes a finished one.
+- A page keeps the cost that the host was given for it, for every call and in both directions.
+- A slice is never preempted while what's left of its budget would pay for its next page, or if it has the largest budget. With any other budget, it only overspends when it does a single page. With no slow pages, a slice that's preempted has done as many pages as its budget, or one if that's 0.
 - A request's reported changes are its pages in order, each once, and it's reported as finished only if they're all there.
 - An undo slice undoes the call's last changes that stand, as many as its budget allows and at least one, and writes no other page. Each change is undone once at most, so a call that's cancelled after n pages takes at most n undo slices. It's reported as cancelled exactly when it has undone them all.
 - After every slice, each page has the frame of its latest change that still stands, or its declared frame if none does, however calls take turns or overlap. The report has those tables, and every call that was submitted.
@@ -100,15 +121,15 @@ These hold for any number of guests, pages and calls, and for any budget.
 
 **For every scenario:**
 - It ends. It fails exactly when a step can't be played, and the `BadStep` names the first such step and its problem.
-- Otherwise its report is exactly what the steps and the default budget call for: the final tables, the size of each slice, each change and undo, each ending, and the refusals in order with their reasons. So where requests overlap, a page has the frame of the last change that wasn't undone.
+- Otherwise its report is exactly what the steps, the slow pages and the default budget call for: the final tables, the size of each slice, each change and undo, each ending, and the refusals in order with their reasons. So where requests overlap, a page has the frame of the last change that wasn't undone.
 - Each valid request has finished, unless the schedule dropped its cookie or had its own guest cancel it. Nothing is undone without such a cancel.
 - Each replay of another guest's or another call's cookie is among the refusals, and there are no more refusals than replays.
 - With no schedule and no `default_budget`, nothing is preempted.
 
-The first two of those are proved against expected.stet, which says what each step does, so read it to see just what they promise. The other three don't rely on its being right. writes.stet says what a page's latest standing change is, for hosts and scenarios alike.
+The first two of those are proved against expected.stet, which says what each step does, so read it to see just what they promise. The other three don't rely on its being right. writes.stet says what a page's latest standing change is, and budget.stet what a page costs and what a budget pays for, for hosts and scenarios alike.
 
 ## What's only tested or checked
-- That expected.stet and writes.stet say what SPEC.md and NOTES.md mean can't be proved. As a second opinion, tests/model.tests compares scenarios with a slow model, using up to 300 guests, 1,500 pages each and budgets of up to 2,000.
-- Only tests cover what's assumed when you leave out a request's `guest`, a replay's `cookie_index`, `budget` or `cancels`, or the `schedule`, and the text of a `BadStep`.
+- That expected.stet, writes.stet and budget.stet say what SPEC.md and NOTES.md mean can't be proved. As a second opinion, tests/model.tests compares scenarios with a slow model, using up to 300 guests, 1,500 pages each and budgets of up to 2,000, with and without slow pages. On small tables, it also tries costs and budgets up to the largest.
+- Only tests cover what's assumed when you leave out a request's or a slow page's `guest`, a replay's `cookie_index`, `budget` or `cancels`, the `schedule` or the `slow_pages`, and the text of a `BadStep`.
 - The compiler refuses a program that reads, saves or makes a cookie, copies a host, or forgets to shut one down, and test/misuse.sh tries those.
-- Speed and memory aren't proved. test/large.stet runs two scenarios of four million pages, preempted after every page. It also undoes a million pages one at a time, and cancels half a million calls that changed the same page.
+- Speed and memory aren't proved. test/large.stet runs two scenarios of four million pages, preempted after every page. It also undoes a million pages one at a time, cancels half a million calls that changed the same page, and remaps and undoes a million pages of which half are slow.
