@@ -103,30 +103,50 @@ A refusal has the `guest`, the `call` and the first `reason` that applies:
 ## What's proved
 These hold for any number of guests, pages and calls, and for any budget and any slow pages.
 
-**For every host,** whether a scenario or your own guest drives it:
-- A forward slice remaps the request's next pages, as many as its budget allows and at least one. It writes no other page of any guest, so it never redoes a finished one.
-- A page keeps the cost that the host was given for it, for every call and in both directions.
-- A slice is never preempted while what's left of its budget would pay for its next page, or if it has the largest budget. With any other budget, it only overspends when it does a single page. With no slow pages, a slice that's preempted has done as many pages as its budget, or one if that's 0.
-- A request's reported changes are its pages in order, each once, and it's reported as finished only if they're all there.
-- An undo slice undoes the call's last changes that stand, as many as its budget allows and at least one, and writes no other page. Each change is undone once at most, so a call that's cancelled after n pages takes at most n undo slices. It's reported as cancelled exactly when it has undone them all.
-- After every slice, each page has the frame of its latest change that still stands, or its declared frame if none does, however calls take turns or overlap. The report has those tables, and every call that was submitted.
-- A call only begins undoing when its own guest cancels it with its latest cookie, and each later undo slice takes the latest cookie too. It then never makes another change, and never finishes.
-- A guest that cancels a call after its first slice, and goes on cancelling with each new cookie, gets the tables back as they were before it started, if nothing else runs meanwhile.
-- A guest that resumes with each cookie ends up with exactly its range remapped, if nothing else runs meanwhile, in fewer resumptions than it has pages.
-- A cookie is accepted, to resume or to cancel, exactly when it has this host's key, and is the latest one for that guest and that open call. Whatever happens later, it works for no other guest or request, never works twice, and never reopens a call.
-- A second `start` of a call is always refused, so a call can't go on without its cookie.
-- Hosts that were made with different keys refuse each other's cookies. With the same key, a cookie still never works on a request for another guest, or for other pages or frames, but it can resume or cancel an identical request on the other host. Choosing keys that differ, and keeping them from the guests, is up to you.
-- A refused cookie, a second `start` and a rejected request each get the first reason above that applies. Each refusal is recorded. Refusing, rejecting or abandoning a call changes no page table.
-- Nothing panics, short of running out of memory, or giving `start` or `abandon` a call that wasn't submitted, which is checked at run time.
+### For every host
+If you drive a host yourself, the rules on cookies and on who may cancel leave two things to you. A scenario takes care of both.
+- **Who is calling.** "Its own guest" means the `guest` that's passed to `resume` or `cancel`. Anyone who has the host can start or abandon a call.
+- **The key.** Give each host its own, and keep it from the guests. A cookie from another host with the same key can resume or cancel an identical request here, just as the real cookie would.
 
-**For every scenario:**
+**Remapping**
+- A forward slice remaps the request's next pages, as many as its budget allows and at least one. It writes no other page of any guest, so it never redoes a finished one.
+- A request's reported changes are its pages in order, each once, and it's reported as finished only if they're all there.
+- A guest that resumes with each cookie ends up with exactly its range remapped, if nothing else runs meanwhile. That takes fewer resumptions than the request has pages.
+- After every slice, each page has the frame of its latest change that still stands, or its declared frame if none does, however calls take turns or overlap. The report has those tables, and every call that was submitted.
+
+**Costs**
+- A page keeps the cost that the host was given for it, for every call and in both directions.
+- A slice is never preempted while what's left of its budget would pay for its next page.
+- The largest budget never preempts. With any other, a slice only overspends when it does a single page.
+- With no slow pages, a slice that's preempted has done as many pages as its budget, or one if that's 0.
+
+**Cancelling**
+- A call only begins undoing when its own guest cancels it with its latest cookie, and each later undo slice takes the latest cookie too. It then never makes another change, and never finishes.
+- An undo slice undoes the call's last changes that stand, as many as its budget allows and at least one, and writes no other page.
+- Each change is undone once at most, so a call that's cancelled after n pages takes at most n undo slices. It's reported as cancelled exactly when it has undone them all.
+- A guest that cancels a call after its first slice, and goes on cancelling with each new cookie, gets the tables back as they were before it started, if nothing else runs meanwhile.
+
+**Cookies and refusals**
+- A cookie is accepted, to resume or to cancel, exactly when it has this host's key, and is the latest one for that guest and that open call.
+- Whatever happens later, it works for no other guest or request, never works twice on one host, and never reopens a call.
+- Hosts with different keys refuse each other's cookies. Whatever the keys, a cookie never works on a request for another guest, or for other pages or frames.
+- A second `start` of a call is always refused, so a call can't go on without a cookie.
+- A refused cookie, a second `start` and a rejected request each get the first reason that applies, in the order that's given under [The report](#the-report). Each refusal is recorded.
+- Refusing, rejecting or abandoning a call changes no page table.
+
+**Panics**
+- Giving `start` or `abandon` a call that wasn't submitted panics. Nothing else does, short of running out of memory.
+
+### For every scenario
 - It ends. It fails exactly when a step can't be played, and the `BadStep` names the first such step and its problem.
 - Otherwise its report is exactly what the steps, the slow pages and the default budget call for: the final tables, the size of each slice, each change and undo, each ending, and the refusals in order with their reasons. So where requests overlap, a page has the frame of the last change that wasn't undone.
-- Each valid request has finished, unless the schedule dropped its cookie or had its own guest cancel it. Nothing is undone without such a cancel.
-- Each replay of another guest's or another call's cookie is among the refusals, and there are no more refusals than replays.
+
+Those two are proved against expected.stet, which says what each step does, so read it to see just what they promise. The next three hold even if that file has a mistake:
+- Each valid request has finished, unless the schedule dropped its cookie or had its own guest ask to cancel it. Nothing is undone unless that guest asked.
+- If a guest replays another guest's or another call's cookie, the report has at least one refusal for that guest and the call that it named. There are no more refusals than replays.
 - With no schedule and no `default_budget`, nothing is preempted.
 
-The first two of those are proved against expected.stet, which says what each step does, so read it to see just what they promise. The other three don't rely on its being right. writes.stet says what a page's latest standing change is, and budget.stet what a page costs and what a budget pays for, for hosts and scenarios alike.
+For hosts and scenarios alike, writes.stet says what a page's latest standing change is, and budget.stet what a page costs and what a budget pays for.
 
 ## What's only tested or checked
 - That expected.stet, writes.stet and budget.stet say what SPEC.md and NOTES.md mean can't be proved. As a second opinion, tests/model.tests compares scenarios with a slow model, using up to 300 guests, 1,500 pages each and budgets of up to 2,000, with and without slow pages. On small tables, it also tries costs and budgets up to the largest.
