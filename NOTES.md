@@ -1,8 +1,5 @@
 # Notes
 
-## Open questions
-- Should a slice do its first page even if that costs more than its whole budget? The ticket on slow pages has a slice stop before a page that it can't pay for, but SPEC.md has each slice do at least one, and otherwise such a call might never end. So rule 5 stands: the slice does that page and no other, and the next slice owes nothing.
-
 ## Rules that must always hold
 1. A resumed request never remaps a page that one of its earlier slices finished. Undoing a change doesn't count as remapping its page.
 2. A finished request has remapped exactly the pages that it asked for, each once, and no page of another guest.
@@ -16,6 +13,7 @@
 10. Each change is undone once at most, and only after its own guest cancelled with a valid cookie. A call's changes are undone last first, and it never goes forward again.
 11. A page's cost belongs to that guest's page. It's the same for every call, in both directions.
 12. A slice is never preempted while what's left of its budget would pay for its next page. After its first page, it never takes one that it can't pay for, unless it has the largest budget, which never preempts.
+13. A slice does its first page even if that costs more than its whole budget. It then does no other, and the next slice owes nothing.
 
 ## Other rules
 - The caller chooses a host's key, and says which guest is calling. The host checks neither.

@@ -231,6 +231,14 @@ test "a refused cancel is recorded, cancels nothing and doesn't use the cookie u
   ]
 }
 
+test "a refusal doesn't say whether the guest asked to resume or to cancel" {
+  var host = two_guests()
+  call = host.submit(three_pages)
+  cookie = cookie_in(host.start(call, budget: 1))
+  _ = host.hand_back(1, call, cookie)
+  expect host.shut_down().refusals == [Refusal { guest: 1, call, reason: :other_guest }]
+}
+
 test "a cancelled call refuses all its cookies and a second start, and can't be abandoned" {
   var host = two_guests()
   call = host.submit(three_pages)

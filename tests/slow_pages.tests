@@ -1,6 +1,6 @@
 // Hosts and scenarios in which some pages cost more of a slice. Call 0 is A unless a test says so.
 
-import hypercall { Cookie, Host, Outcome, PageTable, Replay, Request, Scenario, SlowPage }
+import hypercall { Cookie, GuestId, Host, Outcome, PageTable, Replay, Request, Scenario, SlowPage }
 
 const declared: List<PageTable> = [[10, 11, 12, 13, 14, 15], [20, 21, 22]]
 const slow_pages: List<SlowPage> = [SlowPage { page: 2, cost: 3 }, SlowPage { page: 4, cost: 2 }]
@@ -102,6 +102,19 @@ test "a page that no budget pays for gets a slice to itself, and the next slice 
   report = Scenario { ..dear, schedule: [:run(0, 104), :cancel(0, 3)] }.run()
   expect report.calls[0].slices == [5] and report.calls[0].undo_slices == [2, 1, 2]
   expect report.page_tables == declared
+}
+
+test "a slow page that names no guest is guest 0's, and is done even if it's over the budget" {
+  guest: GuestId = each(0, 1)
+  report = Scenario {
+    page_tables: [[10, 11, 12, 13], [20, 21, 22, 23]],
+    slow_pages: [SlowPage { page: 1, cost: 100 }],
+    requests: [Request { guest, first_page: 0, page_count: 4, first_frame: 70 }],
+    default_budget: 2,
+  }.run()
+
+  expect report.calls[0].ending == :finished
+  expect report.calls[0].slices == if guest == 0 { [1, 1, 2] } else { [2, 2] }
 }
 
 test "a page costs the same for overlapping calls, even when its frame stays as it was" {
