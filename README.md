@@ -75,8 +75,10 @@ A page that isn't listed costs 1, and a cost of 0 counts as 1. If a page is list
 ```stet
 import local/hypercall { Host, Request }
 
+fn host_key(_number: u16) -> Int { Random.below(Int.max_value()) }
+
 fn main() {
-  var host = Host.new(key: Random.below(Int.max_value()), [[10, 11, 12, 13]])
+  var host = Host.new(key: host_key(1), [[10, 11, 12, 13]])
   call = host.submit(Request { first_page: 1, page_count: 3, first_frame: 70 })
   var outcome = host.start(call, budget: 2)
   while outcome is :preempted(cookie) { outcome = host.resume(guest: 0, call, cookie, budget: 2) }

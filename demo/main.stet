@@ -2,6 +2,8 @@
 
 import hypercall { Host, Replay, Report, Request, Scenario }
 
+fn host_key(_number: u16) -> Int { Random.below(Int.max_value()) }
+
 // Guest 1 steals a cookie from guest 0, and then drops its own.
 fn declared_scenario() -> Report {
   Scenario {
@@ -21,7 +23,7 @@ fn declared_scenario() -> Report {
 
 // This guest has a bug: it keeps handing back its first cookie.
 fn forgetful_guest() -> Report {
-  var host = Host.new(key: Random.below(Int.max_value()), [[10, 11, 12, 13, 14]])
+  var host = Host.new(key: host_key(1), [[10, 11, 12, 13, 14]])
   call = host.submit(Request { first_page: 0, page_count: 5, first_frame: 70 })
   if host.start(call, budget: 2) is :preempted(cookie) {
     while host.resume(guest: 0, call, cookie, budget: 2) is :preempted(_) {}
