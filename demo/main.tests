@@ -61,3 +61,12 @@ test "two hosts that are given the same key take each other's cookies" {
   report = host.shut_down()
   expect report.page_tables == [[10, 11, 12]] and report.refusals.is_empty()
 }
+
+test "hosts with different numbers refuse each other's cookies" (first: u16, second: u16) {
+  if first == second { return }
+  foreign = cookie_from_elsewhere(host_key(first))
+  var (host, _) = preempted_host(host_key(second))
+  expect host.resume(guest: 0, call: 0, foreign, budget: 1) is :refused(:other_host)
+  expect host.cancel(guest: 0, call: 0, foreign, budget: 1) is :refused(:other_host)
+  expect host.shut_down().page_tables == [[70, 11, 12]]
+}
