@@ -14,6 +14,7 @@
 11. A page's cost belongs to that guest's page. It's the same for every call, in both directions.
 12. A slice is never preempted while what's left of its budget would pay for its next page. After its first page, it never takes one that it can't pay for, unless it has the largest budget, which never preempts.
 13. A slice does its first page even if that costs more than its whole budget. It then does no other, and the next slice owes nothing.
+14. Two hosts whose keys are chosen as README.md and the demo show refuse each other's cookies, whatever a random draw gives.
 
 ## Other rules
 - The caller chooses a host's key, and says which guest is calling. The host checks neither.

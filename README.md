@@ -75,7 +75,9 @@ A page that isn't listed costs 1, and a cost of 0 counts as 1. If a page is list
 ```stet
 import local/hypercall { Host, Request }
 
-fn host_key(_number: u16) -> Int { Random.below(Int.max_value()) }
+// Give each host its own number, as in host_key(2) for a second one. The number keeps their keys
+// apart, and the random part keeps a guest from guessing one.
+fn host_key(number: u16) -> Int { Random.below(1 << 47) * (1 << 16) + number }
 
 fn main() {
   var host = Host.new(key: host_key(1), [[10, 11, 12, 13]])
@@ -86,7 +88,12 @@ fn main() {
   Console.print("{host.shut_down().page_tables}")  // [[10, 70, 71, 72]]
 }
 ```
-`host.cancel(guest, call, cookie, budget)` cancels a call. It, `start` and `resume` return `:finished`, `:cancelled`, `:preempted(cookie)`, `:rejected(why)` or `:refused(reason)`. `host.abandon(call)` gives up on a call, and `host.page_tables` and `host.refusals` can be read at any time. Every path has to end with `shut_down`, which abandons the calls that are left and returns the report. The key tells one host's cookies from another's, so give each host its own, and keep it from the guests. The host believes the `guest` that `resume` or `cancel` is given, and lets any caller start or abandon a call. So to test a guest that may lie, keep the host in your own code, and make the guest's calls for it.
+`host.cancel(guest, call, cookie, budget)` cancels a call. It, `start` and `resume` return `:finished`, `:cancelled`, `:preempted(cookie)`, `:rejected(why)` or `:refused(reason)`. `host.abandon(call)` gives up on a call, and `host.page_tables` and `host.refusals` can be read at any time. Every path has to end with `shut_down`, which abandons the calls that are left and returns the report. The host believes the `guest` that `resume` or `cancel` is given, and lets any caller start or abandon a call. So to test a guest that may lie, keep the host in your own code, and make the guest's calls for it.
+
+### Give each host its own key
+The key tells one host's cookies from another's, so give each host its own, and keep it from the guests. With the example's `host_key`, make a second host with `host_key(2)`, a third with `host_key(3)`, and so on. If a helper of yours makes the hosts, pass it the number. Different numbers give different keys whatever is drawn, in a program or in any kind of test.
+
+Don't rely on the draw alone. Keys that are each drawn at random can be equal in a test, since a test with generated inputs also generates what `Random` gives, and often gives 0 twice. The same goes for two calls of `host_key(1)`. The package can't tell that two keys are equal, and one host's cookie may then resume or cancel the other's call.
 
 ## The report
 It has the final `page_tables`, the `calls` and the `refusals`. Each call has its `request`, its `changes` (page, old frame and new frame), the pages in each of its `slices`, and an `ending`: `:finished`, `:cancelled`, `:abandoned` or `:rejected(why)`. The changes and slices list all of its forward work, even what it then undid. Its `undos` are listed in order, in the same form as changes, and `undo_slices` has the number in each undo slice.
@@ -108,7 +115,7 @@ These hold for any number of guests, pages and calls, and for any budget and any
 ### For every host
 If you drive a host yourself, the rules on cookies and on who may cancel leave two things to you. A scenario takes care of both.
 - **Who is calling.** "Its own guest" means the `guest` that's passed to `resume` or `cancel`. Anyone who has the host can start or abandon a call.
-- **The key.** Give each host its own, and keep it from the guests. A cookie from another host with the same key can resume or cancel an identical request here, just as the real cookie would.
+- **The key.** Give each host [its own](#give-each-host-its-own-key), and keep it from the guests. A cookie from another host with the same key can resume or cancel an identical request here, just as the real cookie would.
 
 **Remapping**
 - A forward slice remaps the request's next pages, as many as its budget allows and at least one. It writes no other page of any guest, so it never redoes a finished one.
@@ -131,7 +138,7 @@ If you drive a host yourself, the rules on cookies and on who may cancel leave t
 **Cookies and refusals**
 - A cookie is accepted, to resume or to cancel, exactly when it has this host's key, and is the latest one for that guest and that open call.
 - Whatever happens later, it works for no other guest or request, never works twice on one host, and never reopens a call.
-- Hosts with different keys refuse each other's cookies. Whatever the keys, a cookie never works on a request for another guest, or for other pages or frames.
+- Hosts with different keys refuse each other's cookies, and the example's `host_key` gives different keys for different numbers. Whatever the keys, a cookie never works on a request for another guest, or for other pages or frames.
 - A second `start` of a call is always refused, so a call can't go on without a cookie.
 - A refused cookie, a second `start` and a rejected request each get the first reason that applies, in the order that's given under [The report](#the-report). Each refusal is recorded.
 - Refusing, rejecting or abandoning a call changes no page table.

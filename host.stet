@@ -39,6 +39,7 @@ pub type Host {
 
 // Makes a host with one guest for each page table. It refuses the cookies of any host with another
 // key, so keep the key from the guests, or one could get a matching cookie from a host of its own.
+// Keys that are each drawn at random can be equal in a test, so choose them as README.md shows.
 // A page that isn't among `slow_pages` takes 1 out of a slice's budget.
 pub fn Host.new(key: Int, take page_tables: List<PageTable>, slow_pages: [SlowPage] = []) -> Host {
   claim result.key == key and result.page_tables == old page_tables

@@ -2,7 +2,9 @@
 
 import hypercall { Host, Replay, Report, Request, Scenario }
 
-fn host_key(_number: u16) -> Int { Random.below(Int.max_value()) }
+// Give each host its own number, as in host_key(2) for a second one. The number keeps their keys
+// apart, and the random part keeps a guest from guessing one.
+fn host_key(number: u16) -> Int { Random.below(1 << 47) * (1 << 16) + number }
 
 // Guest 1 steals a cookie from guest 0, and then drops its own.
 fn declared_scenario() -> Report {
