@@ -15,6 +15,7 @@ stet add "$package" local/hypercall > /dev/null
 # Releases the program on standard input, which is called $1, and expects it to print $2.
 releases() {
   cat > src/main.stet
+  : > printed
   if ! stet release > log 2>&1 || ! out/main > printed || [ "$(cat printed)" != "$2" ]; then
     echo "expected a release that prints '$2' for: $1"
     cat log printed
@@ -30,4 +31,54 @@ import local/hypercall { Scenario }
 
 fn main() { _ = Scenario { page_tables: [], requests: [] }.run() }
 END
+done
+
+# A proof only covers what the program reaches, so this one calls every public function.
+releases 'every function' 'step 0 of the schedule needs a cookie that hasn'\''t been issued
+[[70, 71, 12]]' <<'END'
+must not panic
+must terminate
+
+import local/hypercall { CallId, Host, Report, Request, Scenario, SlowPage }
+
+fn play(scenario: Scenario) -> Text {
+  claim never panics
+  claim terminates
+
+  report = scenario.run() catch e { return "{e}" }
+  "{report.page_tables}"
+}
+
+inline fn give_up(edit host: Host, call: CallId) { host.abandon(call) }
+
+fn drive(scenario: Scenario, request: Request, budget: Size) -> Report {
+  var host = Host.new(key: 1, scenario.page_tables, scenario.slow_pages)
+  call = host.submit(request)
+  other = host.submit(request)
+  if host.start(call, budget) is :preempted(cookie) { _ = host.resume(0, call, cookie, budget) }
+  if host.start(other, budget) is :preempted(cookie) { _ = host.cancel(0, other, cookie, budget) }
+  give_up(edit host, call)
+  host.shut_down()
+}
+
+fn main() {
+  request = Request { first_page: 0, page_count: 3, first_frame: 70 }
+  scenario = Scenario {
+    page_tables: [[10, 11, 12]],
+    requests: [request],
+    schedule: [:drop(0)],
+    slow_pages: [SlowPage { page: 1, cost: 2 }],
+  }
+
+  Console.print(play(scenario))
+  Console.print("{drive(scenario, request, budget: 1).page_tables}")
+}
+END
+
+# Each program in README.md has what it prints in a comment.
+awk '/^```/ { file = /stet/ ? "example" ++count : ""; next } file { print > file }' \
+  "$package/README.md"
+programs=$(grep -l '^fn main' example*)
+for example in $programs; do
+  releases "README.md's $example" "$(sed -n 's|.*Console.print.*  // ||p' "$example")" < "$example"
 done
