@@ -15,6 +15,7 @@
 12. A slice is never preempted while what's left of its budget would pay for its next page. After its first page, it never takes one that it can't pay for, unless it has the largest budget, which never preempts.
 13. A slice does its first page even if that costs more than its whole budget. It then does no other, and the next slice owes nothing.
 14. Two hosts whose keys are chosen as README.md and the demo show refuse each other's cookies, whatever a random draw gives.
+15. What README.md says that an importing program can have proved, a new program that adds the package can release.
 
 ## Other rules
 - The caller chooses a host's key, and says which guest is calling. The host checks neither.

@@ -2,7 +2,7 @@
 
 import ./budget as budgets
 import ./costs as page_costs { Costs }
-import ./request { Frame, Page, PageTable, Rejection, Request }
+import ./request { Frame, Page, PageTable, Rejection, Request, largest_page }
 
 // A request's position among those that the host has been given.
 pub type CallId = distinct Int where it >= 0
@@ -71,7 +71,7 @@ pub fn Call.standing(self) -> [Change] { @changes[..@changes.size - @undos.size]
 
 // Remaps as many more pages as `budget` pays for, and at least one.
 pub fn Call.run_slice(edit self, edit page_table: PageTable, costs: Costs, budget: Size) {
-  proved require @ending() is none and not @has_undone() and @request.fits_table(page_table.size)
+  proved require @is_open() and @undo_slices.is_empty() and @request.fits_table(page_table.size)
 
   claim @ran_slice(old self, old page_table, page_table, (old self).next_slice_size(costs, budget))
 
@@ -98,7 +98,7 @@ pub fn Call.run_slice(edit self, edit page_table: PageTable, costs: Costs, budge
 // The changes that an undo slice takes back: the last ones that stand, as many as `budget` pays
 // for, and at least one.
 pub fn Call.next_to_undo(self, costs: Costs, budget: Size) -> [Change] {
-  proved require not @standing().is_empty() and @standing_end() <= Size.largest()
+  proved require @undos.size < @changes.size and @standing_end() <= largest_page
 
   claim result == @standing()[@standing().size - @next_undo_size(costs, budget)..]
 
@@ -110,8 +110,8 @@ pub fn Call.next_to_undo(self, costs: Costs, budget: Size) -> [Change] {
 // Undoes the last changes that stand, last first. `frames` has what each of their pages is left
 // with, in the pages' order. The call can't tell that by itself, since other calls may overlap it.
 pub fn Call.undo_slice(edit self, edit page_table: PageTable, frames: [Frame]) {
-  proved require @ending() is none and @request.fits_table(page_table.size)
-  proved require 0 < frames.size <= @standing().size
+  proved require @is_open() and @request.fits_table(page_table.size)
+  proved require 0 < frames.size <= @changes.size - @undos.size
 
   claim @undid_slice(old self, old page_table, page_table, frames.size)
   claim every i, frame in frames { page_table[@standing_end() + i] == frame }
@@ -169,6 +169,9 @@ fn settle(take stage: Stage, otherwise: Ending) -> Ending {
     :ended(ending) => ending
   }
 }
+
+// The call has no `ending` yet. A `proved require` has to say it this way (see hypercall.stet).
+pub spec fn Call.is_open(self) -> Bool { @stage is :open(_) }
 
 // The report says what the call did, and keeps the call's own rules.
 internal spec fn CallReport.describes(self, call: Call) -> Bool {

@@ -196,8 +196,9 @@ fn Host.refuse(edit self, guest: GuestId, call: CallId, reason: Reason) -> Outco
 }
 
 fn Host.run_slice(edit self, id: CallId, budget: Size) -> Outcome {
-  proved require Int(id) < @calls.size and @calls[Int(id)].ending() is none
-  proved require @calls[Int(id)].request.fits(@page_tables) and not @calls[Int(id)].has_undone()
+  proved require Int(id) < @calls.size and @calls[Int(id)].is_open()
+  proved require @calls[Int(id)].request.fits(@page_tables)
+    and @calls[Int(id)].undo_slices.is_empty()
 
   claim @ran_slice(old self, id, budget, result)
 
@@ -210,7 +211,7 @@ fn Host.run_slice(edit self, id: CallId, budget: Size) -> Outcome {
 }
 
 fn Host.undo_slice(edit self, id: CallId, budget: Size) -> Outcome {
-  proved require Int(id) < @calls.size and @calls[Int(id)].ending() is none
+  proved require Int(id) < @calls.size and @calls[Int(id)].is_open()
   proved require not @calls[Int(id)].slices.is_empty()
 
   claim @undid_slice(old self, id, budget, result)

@@ -3,6 +3,10 @@
 
 pub module
 
+// A program that imports the package and says one of the last two lines proves it again. That fails
+// if a `proved require` calls ordinary code, even through a spec function, since the importer then
+// only assumes that the call returns. So write those with fields, constants and spec functions.
+// test/release.sh checks this.
 must be proved
 must not panic
 must terminate

@@ -9,6 +9,10 @@ pub type Page = Size
 // The number of a frame of the host's memory.
 pub type Frame = u64
 
+// These are constants so that a `proved require` can use them (see hypercall.stet).
+pub const largest_page: Page = Size.largest()
+const largest_frame = Frame.max_value()
+
 // The frame that each page is mapped to, from page 0 on.
 pub type PageTable = List<Frame>
 
@@ -25,7 +29,7 @@ pub spec fn Request.fits(self, tables: [PageTable]) -> Bool {
 pub spec fn Request.fits_table(self, table_size: Int) -> Bool {
   @page_count > 0
     and @first_page + @page_count <= table_size
-    and @first_frame + @page_count - 1 <= Frame.max_value()
+    and @first_frame + @page_count - 1 <= largest_frame
 }
 
 // Why a request doesn't fit. The reasons are tried in the order that README.md lists them.

@@ -229,7 +229,7 @@ fn Player.finish(edit self, call: CallId, budget: Size) {
 
 // Does what a well-behaved guest would do next.
 fn Player.run_slice(edit self, call: CallId, budget: Size) {
-  proved require Int(call) < @host.calls.size and @host.calls[Int(call)].ending() is none
+  proved require Int(call) < @host.calls.size and @host.calls[Int(call)].is_open()
 
   claim @follows(old self, [])
   claim @so_far() == (old self).so_far().after_slice(Int(call), budget)
