@@ -157,8 +157,39 @@ Those two are proved against expected.stet, which says what each step does, so r
 
 For hosts and scenarios alike, writes.stet says what a page's latest standing change is, and budget.stet what a page costs and what a budget pays for.
 
+### In your own program
+A program that adds the package can say `must not panic`, `must terminate`, `must only panic explicitly` or `must be proved`, and be released. That holds whether it runs scenarios or drives a host. `stet add` mentions two loops that may not terminate, and a release with `must terminate` proves that they do.
+
+If you drive a host by hand, each of its methods is proved to end, but two things are left for your own code to prove.
+- **Under `must not panic` or `must only panic explicitly`,** a call that you give to `start` or `abandon` has to be one that the host's `submit` returned. If a helper of yours takes that call as a parameter, make it an `inline fn`, so that the prover sees where the call came from.
+- **Under `must terminate`,** your own loops have to end. The `while` loop [above](#or-write-the-guest-yourself) is refused, since your code can't name the host's progress. Neither finishing a request nor undoing it takes more slices than it has pages, so loop over those instead:
+
+```stet
+must not panic
+must terminate
+
+import local/hypercall { Host, Request }
+
+// Give each host its own number.
+fn host_key(number: u16) -> Int { Random.below(1 << 47) * (1 << 16) + number }
+
+fn main() {
+  var host = Host.new(key: host_key(1), [[10, 11, 12, 13]])
+  request = Request { first_page: 1, page_count: 3, first_frame: 70 }
+  call = host.submit(request)
+  var outcome = host.start(call, budget: 1)
+  for _ in 0..request.page_count {
+    :preempted(cookie) = outcome else break
+    outcome = host.resume(guest: 0, call, cookie, budget: 1)
+  }
+
+  Console.print("{host.shut_down().page_tables}")  // [[10, 70, 71, 72]]
+}
+```
+
 ## What's only tested or checked
 - That expected.stet, writes.stet and budget.stet say what SPEC.md and NOTES.md mean can't be proved. As a second opinion, tests/model.tests compares scenarios with a slow model, using up to 300 guests, 1,500 pages each and budgets of up to 2,000, with and without slow pages. On small tables, it also tries costs and budgets up to the largest.
 - Only tests cover what's assumed when you leave out a request's or a slow page's `guest`, a replay's `cookie_index`, `budget` or `cancels`, the `schedule` or the `slow_pages`, and the text of a `BadStep`.
 - The compiler refuses a program that reads, saves or makes a cookie, copies a host, or forgets to shut one down, and test/misuse.sh tries those.
+- That an importing program can be released is tested. test/release.sh releases one with each of those four `must` lines, and one that calls every function. test/readme.sh releases and runs the programs that are shown here.
 - Speed and memory aren't proved. test/large.stet runs two scenarios of four million pages, preempted after every page. It also undoes a million pages one at a time, cancels half a million calls that changed the same page, and remaps and undoes a million pages of which half are slow.

@@ -15,10 +15,9 @@ stet add "$package" local/hypercall > /dev/null
 # Releases the program on standard input, which is called $1, and expects it to print $2.
 releases() {
   cat > src/main.stet
-  : > printed
-  if ! stet release > log 2>&1 || ! out/main > printed || [ "$(cat printed)" != "$2" ]; then
+  if ! stet release > log 2>&1 || ! out/main > log || [ "$(cat log)" != "$2" ]; then
     echo "expected a release that prints '$2' for: $1"
-    cat log printed
+    cat log
     exit 1
   fi
 }
@@ -74,11 +73,3 @@ fn main() {
   Console.print("{drive(scenario, request, budget: 1).page_tables}")
 }
 END
-
-# Each program in README.md has what it prints in a comment.
-awk '/^```/ { file = /stet/ ? "example" ++count : ""; next } file { print > file }' \
-  "$package/README.md"
-programs=$(grep -l '^fn main' example*)
-for example in $programs; do
-  releases "README.md's $example" "$(sed -n 's|.*Console.print.*  // ||p' "$example")" < "$example"
-done
