@@ -1,4 +1,8 @@
-import hypercall { Cookie, Refusal }
+// The demo's two reports, and its `host_key`. Other tests of two hosts are in
+// tests/two_hosts.tests.
+
+import hypercall { Refusal }
+import /tests/helpers { cookie_from_elsewhere, preempted_host }
 
 test "the stolen cookie is refused, and the dropped one leaves its call partway" {
   report = declared_scenario()
@@ -11,20 +15,6 @@ test "the forgetful guest is stopped at its stale cookie" {
   report = forgetful_guest()
   expect report.refusals == [Refusal { guest: 0, call: 0, reason: :stale_cookie }]
   expect report.calls[0].ending == :abandoned and report.page_tables == [[70, 71, 72, 73, 14]]
-}
-
-// Makes a host whose one call has done the first of its three pages.
-fn preempted_host(key: Int) -> (Host, Cookie) {
-  var host = Host.new(key, [[10, 11, 12]])
-  call = host.submit(Request { first_page: 0, page_count: 3, first_frame: 70 })
-  :preempted(cookie) = host.start(call, budget: 1) else panic("the call should be preempted")
-  (host, cookie)
-}
-
-fn cookie_from_elsewhere(key: Int) -> Cookie {
-  (host, cookie) = preempted_host(key)
-  _ = host.shut_down()
-  cookie
 }
 
 // A test with generated inputs can do this by itself.
@@ -52,14 +42,6 @@ test "nor will it resume for that cookie, and its own still works" {
 
   report = host.shut_down()
   expect report.calls[0].slices == [1, 2] and report.page_tables == [[70, 71, 72]]
-}
-
-test "two hosts that are given the same key take each other's cookies" {
-  var (host, _) = preempted_host(4242)
-  expect host.cancel(guest: 0, call: 0, cookie_from_elsewhere(4242), budget: 1) is :cancelled
-
-  report = host.shut_down()
-  expect report.page_tables == [[10, 11, 12]] and report.refusals.is_empty()
 }
 
 test "hosts with different numbers refuse each other's cookies" (first: u16, second: u16) {

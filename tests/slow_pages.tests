@@ -1,16 +1,12 @@
 // Hosts and scenarios in which some pages cost more of a slice. Call 0 is A unless a test says so.
 
-import hypercall { Cookie, GuestId, Host, Outcome, PageTable, Replay, Request, Scenario, SlowPage }
+import hypercall { GuestId, Host, PageTable, Replay, Request, Scenario, SlowPage }
+import ./helpers { cookie_in }
 
 const declared: List<PageTable> = [[10, 11, 12, 13, 14, 15], [20, 21, 22]]
 const slow_pages: List<SlowPage> = [SlowPage { page: 2, cost: 3 }, SlowPage { page: 4, cost: 2 }]
 const a = Request { first_page: 0, page_count: 6, first_frame: 70 }
 const only_a = Scenario { page_tables: declared, requests: [a], slow_pages }
-
-fn cookie_in(outcome: Outcome) -> Cookie {
-  :preempted(cookie) = outcome else panic("the call should have been preempted")
-  cookie
-}
 
 test "a host that's driven by hand pays for each page out of each slice's own budget" {
   var host = Host.new(key: 1, declared, slow_pages)
