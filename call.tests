@@ -1,13 +1,14 @@
-const three_pages = Request { first_page: 1, page_count: 3, first_frame: 70 }
+const pages_1_to_3 = Request { first_page: 1, page_count: 3, first_frame: 70 }
+const no_slow_pages = Costs.new([])
 
 test "each slice goes on where the last one stopped" {
-  var page_table: PageTable = [10, 11, 12, 13, 14], call = Call.new(three_pages)
-  call.run_slice(edit page_table, Costs.new([]), budget: 2)
+  var page_table: PageTable = [10, 11, 12, 13, 14], call = Call.new(pages_1_to_3)
+  call.run_slice(edit page_table, no_slow_pages, budget: 2)
   expect page_table == [10, 70, 71, 13, 14] and call.ending() is none
 
   // If the second slice redid page 1, it would overwrite this.
   page_table[1] = 99
-  call.run_slice(edit page_table, Costs.new([]), budget: 2)
+  call.run_slice(edit page_table, no_slow_pages, budget: 2)
   expect page_table == [10, 99, 71, 72, 14]
 
   report = call.into_report()
@@ -20,42 +21,42 @@ test "each slice goes on where the last one stopped" {
 }
 
 test "a slice with no time still does one page" {
-  var page_table: PageTable = [10, 11, 12, 13], call = Call.new(three_pages)
-  for _ in 0..3 { call.run_slice(edit page_table, Costs.new([]), budget: 0) }
+  var page_table: PageTable = [10, 11, 12, 13], call = Call.new(pages_1_to_3)
+  for _ in 0..3 { call.run_slice(edit page_table, no_slow_pages, budget: 0) }
   report = call.into_report()
   expect report.ending == :finished and report.slices == [1, 1, 1]
 }
 
 test "a call that's left open is reported as abandoned, with the pages that it did" {
-  var page_table: PageTable = [10, 11, 12, 13], call = Call.new(three_pages)
-  call.run_slice(edit page_table, Costs.new([]), budget: 1)
+  var page_table: PageTable = [10, 11, 12, 13], call = Call.new(pages_1_to_3)
+  call.run_slice(edit page_table, no_slow_pages, budget: 1)
   report = call.into_report()
   expect report.ending == :abandoned and report.changes.map(change => change.page) == [1]
 }
 
 test "abandoning a finished call leaves it finished" {
-  var page_table: PageTable = [10, 11, 12, 13], call = Call.new(three_pages)
-  call.run_slice(edit page_table, Costs.new([]), budget: 3)
+  var page_table: PageTable = [10, 11, 12, 13], call = Call.new(pages_1_to_3)
+  call.run_slice(edit page_table, no_slow_pages, budget: 3)
   call.abandon()
   expect call.into_report().ending == :finished
 }
 
 test "a request may end at the very last frame" {
   var page_table: PageTable = [10, 11, 12, 13]
-  var call = Call.new(Request { ..three_pages, first_frame: Frame.max_value() - 2 })
-  call.run_slice(edit page_table, Costs.new([]), budget: 9)
+  var call = Call.new(Request { ..pages_1_to_3, first_frame: Frame.max_value() - 2 })
+  call.run_slice(edit page_table, no_slow_pages, budget: 9)
   expect call.into_report().ending == :finished and page_table[3] == Frame.max_value()
 }
 
 test "undo slices take the changes back last first, and the last one cancels the call" {
   var page_table: PageTable = [10, 11, 12, 13, 14]
-  var call = Call.new(Request { ..three_pages, page_count: 4 })
-  call.run_slice(edit page_table, Costs.new([]), budget: 3)
-  expect call.next_to_undo(Costs.new([]), budget: 2).map(change => change.page) == [2, 3]
+  var call = Call.new(Request { ..pages_1_to_3, page_count: 4 })
+  call.run_slice(edit page_table, no_slow_pages, budget: 3)
+  expect call.next_to_undo(no_slow_pages, budget: 2).map(change => change.page) == [2, 3]
   call.undo_slice(edit page_table, [92, 93])
   expect page_table == [10, 70, 92, 93, 14] and call.ending() is none
 
-  expect call.next_to_undo(Costs.new([]), budget: each(0, 1, 9)).map(change => change.page) == [1]
+  expect call.next_to_undo(no_slow_pages, budget: each(0, 1, 9)).map(change => change.page) == [1]
   call.undo_slice(edit page_table, [11])
   call.abandon()
 
@@ -70,8 +71,8 @@ test "undo slices take the changes back last first, and the last one cancels the
 }
 
 test "a call that's left partway through its undoing is reported as abandoned" {
-  var page_table: PageTable = [10, 11, 12, 13], call = Call.new(three_pages)
-  call.run_slice(edit page_table, Costs.new([]), budget: 2)
+  var page_table: PageTable = [10, 11, 12, 13], call = Call.new(pages_1_to_3)
+  call.run_slice(edit page_table, no_slow_pages, budget: 2)
   call.undo_slice(edit page_table, [12])
   expect call.standing().map(change => change.page) == [1]
   expect call.into_report().ending == :abandoned and page_table == [10, 70, 12, 13]

@@ -1,4 +1,6 @@
-import ./tests/helpers { cookie_from_elsewhere, cookie_in, three_pages, two_guests }
+// One host that's driven by hand. Cancelling, slow pages and two hosts each have a file in tests/.
+
+import ./tests/helpers { cookie_in, three_pages, two_guests }
 
 test "a guest's cookies take its call to the end" {
   var host = two_guests()
@@ -106,101 +108,4 @@ test "a used cookie of a call that has ended is refused for the first reason tha
   expect host.resume(0, 99, used, budget: 1) is :refused(:other_request)
   expect host.resume(0, call, used, budget: 1) is :refused(given) and given == reason
   _ = host.shut_down()
-}
-
-const five_pages: List<PageTable> = [[10, 11, 12, 13, 14], [20, 21]]
-const four_pages = Request { ..three_pages, page_count: 4 }
-
-// Resuming and cancelling are each tried, wherever they should do the same.
-fn Host.hand_back(edit self, guest: GuestId, call: CallId, cookie: Cookie) -> Outcome {
-  if each(false, true) { @cancel(guest, call, cookie, 1) } else { @resume(guest, call, cookie, 1) }
-}
-
-test "a cancel undoes a slice at once, and its cookie only goes on undoing" {
-  var host = Host.new(key: 1, five_pages)
-  call = host.submit(four_pages)
-  forward = cookie_in(host.start(call, budget: 3))
-  undoing = cookie_in(host.cancel(0, call, forward, budget: 2))
-  expect host.page_tables[0] == [70, 11, 12, 13, 14]
-  expect host.hand_back(0, call, forward) is :refused(:stale_cookie)
-  expect host.start(call, budget: 1) is :refused(:already_started)
-  expect host.hand_back(0, call, undoing) is :cancelled
-
-  report = host.shut_down()
-  expect report.page_tables == five_pages and report.calls[0].ending == :cancelled
-  expect report.calls[0].slices == [3] and report.calls[0].undo_slices == [2, 1]
-}
-
-test "a refused cancel is recorded, cancels nothing and doesn't use the cookie up" {
-  var host = two_guests(key: 1)
-  call = host.submit(three_pages)
-  used = cookie_in(host.start(call, budget: 1))
-  cookie = cookie_in(host.resume(0, call, used, budget: 1))
-  expect host.cancel(0, call, cookie_from_elsewhere(key: 2), budget: 9) is :refused(:other_host)
-  expect host.cancel(1, call, cookie, budget: 9) is :refused(:other_guest)
-  expect host.cancel(0, 99, cookie, budget: 9) is :refused(:other_request)
-  expect host.cancel(0, call, used, budget: 9) is :refused(:stale_cookie)
-  expect host.resume(0, call, cookie, budget: 1) is :finished
-  expect host.cancel(0, call, cookie, budget: 9) is :refused(:call_finished)
-
-  report = host.shut_down()
-  expect report.page_tables[0] == [70, 71, 72] and report.calls[0].undos.is_empty()
-  expect report.refusals == [
-    Refusal { guest: 0, call, reason: :other_host },
-    Refusal { guest: 1, call, reason: :other_guest },
-    Refusal { guest: 0, call: 99, reason: :other_request },
-    Refusal { guest: 0, call, reason: :stale_cookie },
-    Refusal { guest: 0, call, reason: :call_finished },
-  ]
-}
-
-test "a refusal doesn't say whether the guest asked to resume or to cancel" {
-  var host = two_guests()
-  call = host.submit(three_pages)
-  cookie = cookie_in(host.start(call, budget: 1))
-  _ = host.hand_back(1, call, cookie)
-  expect host.shut_down().refusals == [Refusal { guest: 1, call, reason: :other_guest }]
-}
-
-test "a cancelled call refuses all its cookies and a second start, and can't be abandoned" {
-  var host = two_guests()
-  call = host.submit(three_pages)
-  first = cookie_in(host.start(call, budget: 2))
-  second = cookie_in(host.cancel(0, call, first, budget: 0))
-  expect host.cancel(0, call, second, budget: 0) is :cancelled
-  if each(false, true) { host.abandon(call) }
-
-  cookie = each(first, second)
-  expect host.hand_back(1, call, cookie) is :refused(:other_guest)
-  expect host.hand_back(0, 99, cookie) is :refused(:other_request)
-  expect host.hand_back(0, call, cookie) is :refused(:call_cancelled)
-  expect host.start(call, budget: 1) is :refused(:already_started)
-  expect host.shut_down().calls[0].ending == :cancelled
-}
-
-test "a call that's abandoned or shut down partway through its undoing keeps what's left" {
-  var host = two_guests()
-  call = host.submit(three_pages)
-  forward = cookie_in(host.start(call, budget: 2))
-  undoing = cookie_in(host.cancel(0, call, forward, budget: 1))
-  if each(false, true) {
-    host.abandon(call)
-    expect host.hand_back(0, call, undoing) is :refused(:call_abandoned)
-    expect host.start(call, budget: 1) is :refused(:call_abandoned)
-  }
-
-  report = host.shut_down()
-  expect report.calls[0].ending == :abandoned and report.calls[0].undo_slices == [1]
-  expect report.page_tables[0] == [70, 11, 12]
-}
-
-test "a call that's submitted between two undo slices keeps its work" {
-  var host = Host.new(key: 1, five_pages)
-  call = host.submit(four_pages)
-  forward = cookie_in(host.start(call, budget: 3))
-  undoing = cookie_in(host.cancel(0, call, forward, budget: 1))
-  later = host.submit(Request { first_page: 1, page_count: 2, first_frame: 90 })
-  expect host.start(later, budget: 9) is :finished
-  expect host.resume(0, call, undoing, budget: 9) is :cancelled
-  expect host.shut_down().page_tables[0] == [10, 90, 91, 13, 14]
 }

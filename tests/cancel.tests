@@ -1,11 +1,114 @@
-// Scenarios in which a guest cancels a call. Call 0 is A, and call 1 is B unless a test says so.
+// Hosts and scenarios in which a guest cancels a call. In a scenario, call 0 is A, and call 1 is B
+// unless a test says so.
 
-import hypercall { BadStep, Change, PageTable, Refusal, Replay, Report, Request, Scenario, Step }
+import hypercall {
+  BadStep, CallId, Change, Cookie, GuestId, Host, Outcome, PageTable, Refusal, Replay, Report,
+  Request, Scenario, Step,
+}
+import ./helpers { cookie_from_elsewhere, cookie_in, three_pages, two_guests }
 
 const declared: List<PageTable> = [[10, 11, 12, 13, 14], [20, 21]]
 const a = Request { first_page: 0, page_count: 4, first_frame: 70 }
 const b = Request { first_page: 1, page_count: 4, first_frame: 90 }
 const own_cookie = Replay { guest: 0, call: 0, cookie_from: 0 }
+
+// Resuming and cancelling are each tried, wherever they should do the same.
+fn hand_back(edit host: Host, guest: GuestId, call: CallId, cookie: Cookie) -> Outcome {
+  if each(false, true) {
+    host.cancel(guest, call, cookie, 1)
+  } else {
+    host.resume(guest, call, cookie, 1)
+  }
+}
+
+test "a cancel undoes a slice at once, and its cookie only goes on undoing" {
+  var host = Host.new(key: 1, declared)
+  call = host.submit(a)
+  forward = cookie_in(host.start(call, budget: 3))
+  undoing = cookie_in(host.cancel(0, call, forward, budget: 2))
+  expect host.page_tables[0] == [70, 11, 12, 13, 14]
+  expect hand_back(edit host, 0, call, forward) is :refused(:stale_cookie)
+  expect host.start(call, budget: 1) is :refused(:already_started)
+  expect hand_back(edit host, 0, call, undoing) is :cancelled
+
+  report = host.shut_down()
+  expect report.page_tables == declared and report.calls[0].ending == :cancelled
+  expect report.calls[0].slices == [3] and report.calls[0].undo_slices == [2, 1]
+}
+
+test "a refused cancel is recorded, cancels nothing and doesn't use the cookie up" {
+  var host = two_guests(key: 1)
+  call = host.submit(three_pages)
+  used = cookie_in(host.start(call, budget: 1))
+  cookie = cookie_in(host.resume(0, call, used, budget: 1))
+  expect host.cancel(0, call, cookie_from_elsewhere(key: 2), budget: 9) is :refused(:other_host)
+  expect host.cancel(1, call, cookie, budget: 9) is :refused(:other_guest)
+  expect host.cancel(0, 99, cookie, budget: 9) is :refused(:other_request)
+  expect host.cancel(0, call, used, budget: 9) is :refused(:stale_cookie)
+  expect host.resume(0, call, cookie, budget: 1) is :finished
+  expect host.cancel(0, call, cookie, budget: 9) is :refused(:call_finished)
+
+  report = host.shut_down()
+  expect report.page_tables[0] == [70, 71, 72] and report.calls[0].undos.is_empty()
+  expect report.refusals == [
+    Refusal { guest: 0, call, reason: :other_host },
+    Refusal { guest: 1, call, reason: :other_guest },
+    Refusal { guest: 0, call: 99, reason: :other_request },
+    Refusal { guest: 0, call, reason: :stale_cookie },
+    Refusal { guest: 0, call, reason: :call_finished },
+  ]
+}
+
+test "a refusal doesn't say whether the guest asked to resume or to cancel" {
+  var host = two_guests()
+  call = host.submit(three_pages)
+  cookie = cookie_in(host.start(call, budget: 1))
+  _ = hand_back(edit host, 1, call, cookie)
+  expect host.shut_down().refusals == [Refusal { guest: 1, call, reason: :other_guest }]
+}
+
+test "a cancelled call refuses all its cookies and a second start, and can't be abandoned" {
+  var host = two_guests()
+  call = host.submit(three_pages)
+  first = cookie_in(host.start(call, budget: 2))
+  second = cookie_in(host.cancel(0, call, first, budget: 0))
+  expect host.cancel(0, call, second, budget: 0) is :cancelled
+  if each(false, true) { host.abandon(call) }
+
+  cookie = each(first, second)
+  expect hand_back(edit host, 1, call, cookie) is :refused(:other_guest)
+  expect hand_back(edit host, 0, 99, cookie) is :refused(:other_request)
+  expect hand_back(edit host, 0, call, cookie) is :refused(:call_cancelled)
+  expect host.start(call, budget: 1) is :refused(:already_started)
+  expect host.shut_down().calls[0].ending == :cancelled
+}
+
+test "a call that's abandoned or shut down partway through its undoing keeps what's left" {
+  var host = two_guests()
+  call = host.submit(three_pages)
+  forward = cookie_in(host.start(call, budget: 2))
+  undoing = cookie_in(host.cancel(0, call, forward, budget: 1))
+  if each(false, true) {
+    host.abandon(call)
+    expect hand_back(edit host, 0, call, undoing) is :refused(:call_abandoned)
+    expect host.start(call, budget: 1) is :refused(:call_abandoned)
+  }
+
+  report = host.shut_down()
+  expect report.calls[0].ending == :abandoned and report.calls[0].undo_slices == [1]
+  expect report.page_tables[0] == [70, 11, 12]
+}
+
+test "a call that's submitted between two undo slices keeps its work" {
+  var host = Host.new(key: 1, declared)
+  call = host.submit(a)
+  forward = cookie_in(host.start(call, budget: 3))
+  undoing = cookie_in(host.cancel(0, call, forward, budget: 1))
+  later = host.submit(Request { first_page: 1, page_count: 2, first_frame: 90 })
+  expect host.start(later, budget: 9) is :finished
+  expect host.resume(0, call, undoing, budget: 9) is :cancelled
+  expect host.shut_down().page_tables[0] == [10, 90, 91, 13, 14]
+}
 
 fn play(take requests: List<Request>, take schedule: List<Step>) -> Report {
   Scenario { page_tables: declared, requests, schedule }.run()
