@@ -109,3 +109,13 @@ test "a used cookie of a call that has ended is refused for the first reason tha
   expect host.resume(0, call, used, budget: 1) is :refused(given) and given == reason
   _ = host.shut_down()
 }
+
+test "calls that never start are abandoned at shutdown, even one that's invalid" {
+  var host = Host.new(key: 1, [[10, 11, 12, 13]])
+  for page_count in [4, 0] { _ = host.submit(Request { ..three_pages, page_count }) }
+
+  report = host.shut_down()
+  expect report.calls.map(call => call.ending) == [:abandoned, :abandoned]
+  expect report.calls.all(call => call.slices.is_empty())
+  expect report.refusals.is_empty() and report.page_tables == [[10, 11, 12, 13]]
+}

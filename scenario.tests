@@ -149,3 +149,17 @@ test "a replay has to name real calls, and a cookie that was issued" {
   unknown = each(Replay { ..own_cookie, call: 1 }, Replay { ..own_cookie, cookie_from: 1 })
   expect play([:run(0, 1), :replay(unknown)]) fails BadStep { step: 1, problem: :unknown_call }
 }
+
+test "a request for no pages is rejected when it runs, so it has ended and has no cookie" {
+  run_once = Scenario {
+    page_tables: [[10, 11, 12, 13]],
+    requests: [Request { ..five_pages, page_count: 0 }],
+    schedule: [:run(0, 1)],
+  }
+
+  expect run_once.run().calls[0].ending == :rejected(:no_pages)
+  run_twice = Scenario { ..run_once, schedule: [:run(0, 1), :run(0, 1)] }
+  expect run_twice.run() fails BadStep { step: 1, problem: :call_has_ended }
+  replayed = Scenario { ..run_once, schedule: [:run(0, 1), :replay(own_cookie)] }
+  expect replayed.run() fails BadStep { step: 1, problem: :no_such_cookie }
+}

@@ -217,3 +217,28 @@ test "a run step and the end of the schedule carry on undoing, in the batch's or
   expect described(report.calls[1].undos) == "3: 92 to 73, 2: 91 to 12, 1: 90 to 11"
   expect report.page_tables == declared
 }
+
+test "a cancel leaves another guest's call alone, even with the same pages and frames" {
+  report = Scenario {
+    page_tables: [[10, 11, 12, 13], [10, 11, 12, 13]],
+    requests: [a, Request { ..a, guest: 1 }],
+    schedule: [:run(0, 2), :run(1, 2), :cancel(0, 9)],
+  }.run()
+
+  expect report.calls[0].ending == :cancelled and report.calls[0].undo_slices == [2]
+  expect report.calls[1].ending == :finished and report.calls[1].slices == [2, 2]
+  expect report.page_tables == [[10, 11, 12, 13], [70, 71, 72, 73]]
+}
+
+test "a page that already had its frame is listed as changed, and then as undone" {
+  report = Scenario {
+    page_tables: [[10, 11, 12, 13]],
+    requests: [Request { ..a, first_frame: 10 }],
+    schedule: [:run(0, 2), :cancel(0, 1)],
+  }.run()
+
+  call = report.calls[0]
+  expect call.ending == :cancelled and call.undo_slices == [1, 1]
+  expect described(call.changes) == "0: 10 to 10, 1: 11 to 11"
+  expect described(call.undos) == "1: 11 to 11, 0: 10 to 10"
+}

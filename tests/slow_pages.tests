@@ -124,3 +124,14 @@ test "a page costs the same for overlapping calls, even when its frame stays as 
   expect report.calls[0].undo_slices == [2, 2, 1]
   expect report.calls[1].slices == [5, 1] and report.calls[2].slices == [2, 2, 2]
 }
+
+test "a slow page doesn't slow the other pages that map to its frame" {
+  report = Scenario {
+    page_tables: [[10, 10, 10, 10]],
+    slow_pages: [SlowPage { page: 0, cost: 3 }],
+    requests: [Request { ..a, page_count: 4 }],
+    default_budget: 3,
+  }.run()
+
+  expect report.calls[0].ending == :finished and report.calls[0].slices == [1, 3]
+}

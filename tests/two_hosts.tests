@@ -1,6 +1,6 @@
 // A cookie from one host is handed to another, whose key may be different or the same.
 
-import hypercall { Request }
+import hypercall { Host, Request }
 import ./helpers { cookie_from_elsewhere, cookie_in, preempted_host, three_pages, two_guests }
 
 test "a guest can't get a working cookie from a host of its own" {
@@ -72,4 +72,23 @@ test "two hosts that are given the same key take each other's cookies" {
 
   report = host.shut_down()
   expect report.page_tables == [[10, 11, 12]] and report.refusals.is_empty()
+}
+
+test "with the same key, a cookie works once the slices match, in this call's own direction" {
+  four_pages = Request { ..three_pages, page_count: 4 }
+  var issuer = Host.new(key: 4242, [[10, 11, 12, 13]])
+  first = cookie_in(issuer.start(issuer.submit(four_pages), budget: 1))
+  foreign = cookie_in(issuer.resume(0, 0, first, budget: 1))
+  _ = issuer.shut_down()
+
+  var host = Host.new(key: 4242, [[10, 11, 12, 13]])
+  call = host.submit(four_pages)
+  own = cookie_in(host.start(call, budget: 3))
+  expect host.resume(0, call, foreign, budget: 1) is :refused(:other_host)
+  expect host.cancel(0, call, own, budget: 1) is :preempted(_)
+  expect host.resume(0, call, foreign, budget: 1) is :preempted(_)
+
+  report = host.shut_down()
+  expect report.calls[0].ending == :abandoned and report.calls[0].undo_slices == [1, 1]
+  expect report.page_tables == [[70, 11, 12, 13]] and report.refusals.size == 1
 }
