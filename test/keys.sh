@@ -4,11 +4,8 @@
 # that hosts with different keys refuse each other's cookies.
 set -e
 
-package=$PWD
-project=$(mktemp -d)
-trap 'rm -rf "$project"' EXIT
-cd "$project"
-head -n 1 "$package/package.stet" > package.stet
+. test/helpers.sh
+enter_new_project
 
 for shown in README.md demo/main.stet; do
   if grep '= Host\.new(' "$package/$shown" | grep -v 'Host\.new(key: host_key('; then

@@ -3,12 +3,9 @@
 # table or the refusals behind the host's back, copies a host, or forgets a host's calls.
 set -e
 
-package=$PWD
-project=$(mktemp -d)
-trap 'rm -rf "$project"' EXIT
-cd "$project"
-head -n 1 "$package/package.stet" > package.stet
-mkdir src
+. test/helpers.sh
+enter_new_project
+add_package
 
 # Writes a program that runs the line $1 while it holds a cookie.
 write_program() {
@@ -41,10 +38,8 @@ refuses() {
   fi
 }
 
-write_program ''
-stet add "$package" local/hypercall > /dev/null
-
 # Without a misuse, the same program works.
+write_program ''
 stet build --dev -o program > /dev/null
 test "$(./program)" = '[[70, 71]]'
 
