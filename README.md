@@ -155,7 +155,7 @@ Those two are proved against expected.stet, which says what each step does, so r
 - If a guest replays another guest's or another call's cookie, the report has at least one refusal for that guest and the call that it named. There are no more refusals than replays.
 - With no schedule and no `default_budget`, nothing is preempted.
 
-For hosts and scenarios alike, writes.stet says what a page's latest standing change is, and budget.stet what a page costs and what a budget pays for.
+For hosts and scenarios alike, agreement_exact.stet says what a page's latest standing change is, and budget.stet what a page costs and what a budget pays for.
 
 ### In your own program
 A program that adds the package can say `must not panic`, `must terminate`, `must only panic explicitly` or `must be proved`, and be released. That holds whether it runs scenarios or drives a host. `stet add` mentions two loops that may not terminate, and a release with `must terminate` proves that they do.
@@ -188,7 +188,7 @@ fn main() {
 ```
 
 ## What's only tested or checked
-- That expected.stet, writes.stet and budget.stet say what SPEC.md and NOTES.md mean can't be proved. As a second opinion, tests/model.tests compares scenarios with a slow model, using up to 300 guests, 1,500 pages each and budgets of up to 2,000, with and without slow pages. On small tables, it also tries costs and budgets up to the largest.
+- That expected.stet, agreement_exact.stet and budget.stet say what SPEC.md and NOTES.md mean can't be proved. As a second opinion, tests/model.tests compares scenarios with a slow model, using up to 300 guests, 1,500 pages each and budgets of up to 2,000, with and without slow pages. On small tables, it also tries costs and budgets up to the largest.
 - Only tests cover what's assumed when you leave out a request's or a slow page's `guest`, a replay's `cookie_index`, `budget` or `cancels`, the `schedule` or the `slow_pages`, and the text of a `BadStep`.
 - The compiler refuses a program that reads, saves or makes a cookie, copies a host, or forgets to shut one down, and test/misuse.sh tries those.
 - That an importing program can be released is tested. test/release.sh releases one with each of those four `must` lines, and one that calls every function. test/readme.sh releases and runs the programs that are shown here.

@@ -2,6 +2,7 @@
 // no host and there are no cookies here, and a slice is one step, so it shares no logic with the
 // code. Keep it that way, or one slip could change both.
 
+import ./agreement_exact { Write, after_undoing, frame_of, writes_of }
 import ./budget { slice_size }
 import ./call as calls { Ending }
 import ./cookie as cookies { Reason }
@@ -9,7 +10,6 @@ import ./costs { SlowPage }
 import ./host as hosts { Refusal, Report }
 import ./request as requests { Frame, PageTable, Request }
 import ./scenario as scenarios { Problem, Replay, Scenario, Step }
-import ./writes as all_writes { Write, after_undoing, frame_of, writes_of }
 
 // `old_frames` has what each remapped page held just before, from the request's first page on.
 // `undos` has the frames that each undo's page held just before and just after.

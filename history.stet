@@ -1,9 +1,9 @@
 // The order in which calls have changed each page. An undo can't just put back the frame that its
 // change replaced, since a later change may cover it, and an earlier one may have been undone.
 
+import ./agreement_exact { Write, after_undoing, frame_of, writes_of }
 import ./call as calls { Call, CallId, Change }
 import ./request as requests { Frame, GuestId, Page, PageTable, Request }
-import ./writes as all_writes { Write, after_undoing, frame_of, writes_of }
 
 // A call changed its guest's pages from `from` up to `to`, and no other call ran in between.
 type Run { call: CallId, guest: GuestId, from: Page, to: Page }

@@ -1,12 +1,13 @@
 // The simulated hypervisor, which runs calls one slice at a time and decides who may resume them.
 
+part agreement_weak
+
+import ./agreement_exact { Write, after_undoing, agree_exactly, writes_of }
 import ./call as calls { Call, CallId, CallReport, Change, Ending }
 import ./cookie as cookies { Attempt, Cookie, Reason }
 import ./costs as page_costs { Costs, SlowPage }
 import ./history as histories { History, are_made_by }
-import ./remapped { Remapped, accounts_for, have_same_sizes, is_listed }
-import ./request as requests { GuestId, PageTable, Rejection, Request }
-import ./writes as all_writes { Write, after_undoing, result_in, writes_of }
+import ./request as requests { GuestId, PageTable, Rejection, Request, have_same_sizes }
 
 // What the guest gets back from a hypercall.
 pub type Outcome = finished | cancelled | preempted(Cookie) | rejected(Rejection) | refused(Reason)
@@ -35,7 +36,7 @@ pub type Host {
   // the frame of its latest change that still stands, or else its declared frame.
   claim are_made_by(@history.writes, @calls) and has_every_change(@history.writes, @calls)
   claim have_same_sizes(@history.declared, @page_tables)
-  claim result_in(@history.writes, @history.declared, @page_tables)
+  claim agree_exactly(@history.writes, @history.declared, @page_tables)
 
 // Makes a host with one guest for each page table. It refuses the cookies of any host with another
 // key, so keep the key from the guests, or one could get a matching cookie from a host of its own.
@@ -179,15 +180,16 @@ pub fn Host.abandon(edit self, call: CallId) {
 pub fn Host.shut_down(take self) -> Report {
   claim result.page_tables == old @page_tables and result.refusals == old @refusals
   claim result.calls.size == old @calls.size
-  claim every i, report in result.calls { report.describes((old @calls)[i]) }
+  claim every i, call in result.calls { call.describes((old @calls)[i]) }
   claim result.accounts_for(old @history.declared)
 
-  proof standing_changes_account_for_tables(self)
   Host { key: _, page_tables, refusals, calls: all_calls, history: _, costs: _ } = take self
   var reports = List<CallReport>()
   for call in take all_calls { reports.push(call.into_report()) }
 
-  Report { page_tables, calls: reports, refusals }
+  report = Report { page_tables, calls: reports, refusals }
+  proof report_agrees_weakly(old self, report)
+  report
 }
 
 fn Host.refuse(edit self, guest: GuestId, call: CallId, reason: Reason) -> Outcome {
@@ -230,70 +232,6 @@ spec fn has_every_change(writes: [Write], all_calls: [Call]) -> Bool {
       any write in writes { write.call == i and write.page == change.page }
     }
   }
-}
-
-spec fn remapped_by(all_calls: [Call]) -> [Remapped] {
-  all_calls.map(call => Remapped {
-    guest: call.request.guest,
-    changes: standing(call.changes, call.undos),
-  })
-}
-
-// The undos take back the last changes.
-spec fn standing(changes: [Change], undos: [Change]) -> [Change] {
-  changes[..max(changes.size - undos.size, 0)]
-}
-
-// This says less than the host's claims do, but a report has no history to say more with.
-proof fn standing_changes_account_for_tables(host: Host) {
-  spec listed = remapped_by(host.calls)
-  claim accounts_for(listed, host.history.declared, host.page_tables)
-
-  prove every guest, page_table in host.page_tables {
-    every page, frame in page_table {
-      frame == host.history.declared[guest][page] or is_listed(listed, guest, page, frame)
-    }
-  } by {
-    latest_write_is_listed(host, guest, page)
-  }
-
-  prove every i, call in listed {
-    every k, change in call.changes { is_changed(host, listed, Int(call.guest), change.page) }
-  } by {
-    prove change == host.calls[i].changes[k]
-
-    // The change has a write that stands, so its page has a latest one.
-    latest_write_is_listed(host, Int(call.guest), change.page)
-  }
-}
-
-// The page has a frame that one of the calls lists for it.
-spec fn is_changed(host: Host, listed: [Remapped], guest: Int, page: Int) -> Bool {
-  host.page_tables.get(guest)?.get(page) is some(frame) and is_listed(listed, guest, page, frame)
-}
-
-proof fn latest_write_is_listed(host: Host, guest: Int, page: Int) {
-  spec writes = host.history.writes
-  spec listed = remapped_by(host.calls)
-  claim if writes.any(write => write.stands and write.is_to(guest, page)) {
-    is_changed(host, listed, guest, page)
-  }
-
-  if writes.find_last_where(write => write.stands and write.is_to(guest, page)) is some(latest) {
-    write = writes[latest]
-    change = listed[write.call].changes[page - host.calls[write.call].request.first_page]
-    prove change.page == page and change.new_frame == write.frame
-  }
-}
-
-// The report's changes that still stand are what turned `first_tables` into its page tables.
-pub spec fn Report.accounts_for(self, first_tables: [PageTable]) -> Bool {
-  listed = @calls.map(call => Remapped {
-    guest: call.request.guest,
-    changes: standing(call.changes, call.undos),
-  })
-
-  accounts_for(listed, first_tables, @page_tables)
 }
 
 // Whether this guest can resume or cancel this call with this cookie.

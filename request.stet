@@ -16,6 +16,10 @@ const largest_frame = Frame.max_value()
 // The frame that each page is mapped to, from page 0 on.
 pub type PageTable = List<Frame>
 
+pub spec fn have_same_sizes(a: [PageTable], b: [PageTable]) -> Bool {
+  a.size == b.size and every guest, page_table in a { page_table.size == b[guest].size }
+}
+
 // Asks to map a run of a guest's pages to a run of frames of the same length.
 pub data Request { guest: GuestId = 0, first_page: Page, page_count: Size, first_frame: Frame }
 

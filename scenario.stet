@@ -5,8 +5,7 @@ import ./cookie as cookies { Cookie }
 import ./costs { SlowPage }
 import ./expected { Expected, ExpectedCall }
 import ./host as hosts { Host, Outcome, Refusal, Report }
-import ./remapped { have_same_sizes }
-import ./request as requests { GuestId, PageTable, Request }
+import ./request as requests { GuestId, PageTable, Request, have_same_sizes }
 
 // A guest's id is its position in `page_tables`, and a call's is its position in `requests`. After
 // the schedule, each call that's still open runs to its end, in the batch's order, with

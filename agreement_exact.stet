@@ -1,5 +1,6 @@
-// What it means for a page to have the frame of its latest change that still stands. It's only for
-// claims, which see a host's changes as one list, in the order that they were made.
+// The exact form of "the tables agree with the changes": a page has the frame of its latest change
+// that still stands. It's only for claims, which see a host's changes as one list of writes, in the
+// order that they were made. agreement_weak.stet has the form that's claimed of a report.
 
 import ./request as requests { Frame, PageTable, Request }
 
@@ -46,7 +47,7 @@ pub spec fn frame_of(writes: [Write], declared: [PageTable], guest: Int, page: I
 }
 
 // Every page has the frame that the writes leave it with.
-pub spec fn result_in(writes: [Write], declared: [PageTable], tables: [PageTable]) -> Bool {
+pub spec fn agree_exactly(writes: [Write], declared: [PageTable], tables: [PageTable]) -> Bool {
   every guest, page_table in tables {
     every page, frame in page_table { frame == frame_of(writes, declared, guest, page) }
   }
