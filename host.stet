@@ -56,9 +56,7 @@ pub fn Host.new(key: Int, take page_tables: List<PageTable>, slow_pages: [SlowPa
 pub fn Host.submit(edit self, request: Request) -> CallId {
   claim Int(result) == old @calls.size and @calls.size == old @calls.size + 1
   claim @calls[Int(result)].request == request and @calls[Int(result)].is_queued()
-  claim @keeps_calls_but(old self, result)
-  claim @page_tables == old @page_tables and @refusals == old @refusals
-  claim @history.writes == old @history.writes
+  claim @changed_only(old self, call: result, pages_of: none, refused: [])
 
   id = CallId(@calls.size)
   @calls.push(Call.new(request))
@@ -121,16 +119,9 @@ pub fn Host.resume(
     @undid_slice(old self, call, budget, result)
   }
 
-  claim if result is :refused(reason) {
-    reason == cookies.first_true_reason(cookie, Attempt { host_key: @key, guest, call }, @calls)
-  }
+  claim @answered_cookie(old self, guest, call, cookie, result)
 
-  // Whatever cookie a guest holds, it can't change another guest's pages.
-  claim every other, page_table in @page_tables {
-    other == Int(guest) or page_table == (old @page_tables)[other]
-  }
-
-  match cookies.refusal(cookie, Attempt { host_key: @key, guest, call }, @calls) {
+  match @reason_to_refuse(guest, call, cookie) {
     some(reason) => @refuse(guest, call, reason)
     none if @calls[Int(call)].has_undone() => @undo_slice(call, budget)
     none => @run_slice(call, budget)
@@ -152,15 +143,9 @@ pub fn Host.cancel(
     @refused(old self, guest, call, result)
   }
 
-  claim if result is :refused(reason) {
-    reason == cookies.first_true_reason(cookie, Attempt { host_key: @key, guest, call }, @calls)
-  }
+  claim @answered_cookie(old self, guest, call, cookie, result)
 
-  claim every other, page_table in @page_tables {
-    other == Int(guest) or page_table == (old @page_tables)[other]
-  }
-
-  match cookies.refusal(cookie, Attempt { host_key: @key, guest, call }, @calls) {
+  match @reason_to_refuse(guest, call, cookie) {
     some(reason) => @refuse(guest, call, reason)
     none => @undo_slice(call, budget)
   }
@@ -190,6 +175,10 @@ pub fn Host.shut_down(take self) -> Report {
   report = Report { page_tables, calls: reports, refusals }
   proof report_agrees_weakly(old self, report)
   report
+}
+
+fn Host.reason_to_refuse(self, guest: GuestId, call: CallId, cookie: Cookie) -> Reason? {
+  cookies.refusal(cookie, Attempt { host_key: @key, guest, call }, @calls)
 }
 
 fn Host.refuse(edit self, guest: GuestId, call: CallId, reason: Reason) -> Outcome {
@@ -234,9 +223,30 @@ spec fn has_every_change(writes: [Write], all_calls: [Call]) -> Bool {
   }
 }
 
+// The code builds its own Attempt, so that one slip can't change both it and the claims.
+spec fn Host.attempt(self, guest: GuestId, call: CallId) -> Attempt {
+  Attempt { host_key: @key, guest, call }
+}
+
 // Whether this guest can resume or cancel this call with this cookie.
 pub spec fn Host.accepts(self, guest: GuestId, call: CallId, cookie: Cookie) -> Bool {
-  cookies.is_current(cookie, Attempt { host_key: @key, guest, call }, @calls)
+  cookies.is_current(cookie, @attempt(guest, call), @calls)
+}
+
+// What resuming and cancelling both promise. A refusal gives the first reason that applies, and
+// whatever cookie a guest holds, it can't change another guest's pages.
+spec fn Host.answered_cookie(
+  self,
+  before: Host,
+  guest: GuestId,
+  call: CallId,
+  cookie: Cookie,
+  outcome: Outcome,
+) -> Bool {
+  @keeps_tables_but(before, guest)
+    and if outcome is :refused(reason) {
+      reason == cookies.first_true_reason(cookie, @attempt(guest, call), @calls)
+    }
 }
 
 // Whether the cookie has this host's key, and was issued for this call and its request.
@@ -283,14 +293,9 @@ spec fn Host.only_ran(self, before: Host, id: CallId, outcome: Outcome) -> Bool 
   index = Int(id)
   if index >= @calls.size or @calls.size != before.calls.size { return false }
   call = @calls[index]
-  guest = Int(call.request.guest)
 
-  @keeps_calls_but(before, id)
-    and @refusals == before.refusals
-    and guest < @page_tables.size == before.page_tables.size
-    and (every other, page_table in @page_tables {
-      other == guest or page_table == before.page_tables[other]
-    })
+  Int(call.request.guest) < @page_tables.size
+    and @changed_only(before, call: id, pages_of: call.request.guest, refused: [])
     and match outcome {
       :finished => call.ending() is some(:finished)
       :cancelled => call.ending() is some(:cancelled)
@@ -307,14 +312,9 @@ pub spec fn Host.refused(
   call: CallId,
   outcome: Outcome,
 ) -> Bool {
-  outcome is :refused(reason)
-    and @refusals == before.refusals + [Refusal { guest, call, reason }]
-    and @page_tables == before.page_tables
-    and identical(@calls, before.calls)
-    and @key == before.key
-    and @history.writes == before.history.writes
-    and @history.declared == before.history.declared
-    and @costs.slow_pages == before.costs.slow_pages
+  outcome is :refused(reason) and @changed_only(before, call: none, pages_of: none, refused: [
+    Refusal { guest, call, reason },
+  ])
 }
 
 // All that has happened since `before` is that this call was given this ending.
@@ -327,16 +327,44 @@ pub spec fn Host.ended(self, before: Host, id: CallId, ending: Ending) -> Bool {
     and @calls[index].slices == before.calls[index].slices
     and @calls[index].undos == before.calls[index].undos
     and @calls[index].undo_slices == before.calls[index].undo_slices
-    and @history.writes == before.history.writes
-    and @keeps_calls_but(before, id)
-    and @page_tables == before.page_tables
-    and @refusals == before.refusals
+    and @changed_only(before, call: id, pages_of: none, refused: [])
 }
 
+// Nothing has changed since `before`, apart from what the caller names: one call, one guest's pages
+// along with the history's writes, or refusals that were added. The claims only say "nothing else
+// changed" through this, and it takes the Host apart so that no field can be missed.
+spec fn Host.changed_only(
+  self,
+  before: Host,
+  call: CallId?,
+  pages_of: GuestId?,
+  refused: [Refusal],
+) -> Bool {
+  Host { key, page_tables, refusals, calls: all_calls, history, costs } = self
+
+  key == before.key
+    and costs.slow_pages == before.costs.slow_pages
+    and history.declared == before.history.declared
+    and refusals == before.refusals + refused
+    and match call {
+      some(id) => @keeps_calls_but(before, id)
+      none => identical(all_calls, before.calls)
+    }
+    and match pages_of {
+      some(guest) => @keeps_tables_but(before, guest)
+      none => page_tables == before.page_tables and history.writes == before.history.writes
+    }
+}
+
+// Each call that `before` had is as it was, apart from this one.
 pub spec fn Host.keeps_calls_but(self, before: Host, id: CallId) -> Bool {
-  @key == before.key
-    and @history.declared == before.history.declared
-    and @costs.slow_pages == before.costs.slow_pages
-    and @calls.size >= before.calls.size
+  @calls.size >= before.calls.size
     and every i, call in before.calls { i == Int(id) or identical(@calls[i], call) }
+}
+
+// Each guest's page table is as it was, apart from this one's.
+spec fn Host.keeps_tables_but(self, before: Host, guest: GuestId) -> Bool {
+  @page_tables.size == before.page_tables.size and every other, page_table in @page_tables {
+    other == Int(guest) or page_table == before.page_tables[other]
+  }
 }
