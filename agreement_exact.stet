@@ -2,7 +2,7 @@
 // that still stands. It's only for claims, which see a host's changes as one list of writes, in the
 // order that they were made. agreement_weak.stet has the form that's claimed of a report.
 
-import ./request as requests { Frame, PageTable, Request }
+import ./request as requests { Frame, PageTable, Request, largest_frame }
 
 // A call mapped a guest's page to a frame. That stands until it's undone.
 pub spec data Write { call: Int, guest: Int, page: Int, frame: Frame, stands: Bool = true }
@@ -12,7 +12,7 @@ pub spec fn Write.is_to(self, guest: Int, page: Int) -> Bool { @guest == guest a
 // The writes that a call makes to its pages from `from` up to `to`.
 pub spec fn writes_of(call: Int, request: Request, from: Int, to: Int) -> [Write] {
   require request.first_page <= from <= to
-  require request.first_frame + to - request.first_page - 1 <= Frame.max_value()
+  require request.first_frame + to - request.first_page - 1 <= largest_frame
 
   claim result.size == to - from and every i, write in result {
     write.call == call

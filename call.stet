@@ -28,6 +28,8 @@ unique type Progress { next_page: Page } must finish
 
 type Stage = open(Progress) | ended(Ending)
 
+// A call has begun undoing exactly when it has some `undo_slices`. There's no method for that,
+// since a `proved require` has to say it too (see hypercall.stet).
 pub type Call {
   pub readonly request: Request,
   pub readonly changes: List<Change>,
@@ -51,7 +53,7 @@ pub fn Call.new(request: Request) -> Call {
   Call { request, changes: [], slices: [], stage }
 }
 
-// Returns none while the call is yet to start or is preempted.
+// Returns none while the call is open, which means that it's yet to start or is preempted.
 pub fn Call.ending(self) -> Ending? {
   match @stage {
     :open(_) => none
@@ -59,12 +61,15 @@ pub fn Call.ending(self) -> Ending? {
   }
 }
 
+// Claims say "open" this way, since a `proved require` can't call `ending` (see hypercall.stet).
+// Code that runs, and that includes a plain `require`, can't call a spec function, so it says
+// `ending() is none`. The two mean the same.
+pub spec fn Call.is_open(self) -> Bool { @stage is :open(_) }
+
 pub fn Call.is_queued(self) -> Bool { @ending() is none and @slices.is_empty() }
 
 // The number of slices that the call has run, in both directions.
 pub fn Call.slice_count(self) -> Size { @slices.size + @undo_slices.size }
-
-pub fn Call.has_undone(self) -> Bool { not @undo_slices.is_empty() }
 
 // The changes that haven't been undone. They're the call's first ones.
 pub fn Call.standing(self) -> [Change] { @changes[..@changes.size - @undos.size] }
@@ -170,9 +175,6 @@ fn settle(take stage: Stage, otherwise: Ending) -> Ending {
   }
 }
 
-// The call has no `ending` yet. A `proved require` has to say it this way (see hypercall.stet).
-pub spec fn Call.is_open(self) -> Bool { @stage is :open(_) }
-
 // The report says what the call did, and keeps the call's own rules.
 internal spec fn CallReport.describes(self, call: Call) -> Bool {
   @request == call.request
@@ -265,11 +267,7 @@ pub spec fn Call.ran_slice(
     and @changes[..done] == before.changes
     and @undo_slices.is_empty()
     and before.undo_slices.is_empty()
-    and (if now_done == request.page_count {
-      @ending() is some(:finished)
-    } else {
-      @ending() is none
-    })
+    and (if now_done == request.page_count { @ending() is some(:finished) } else { @is_open() })
     and wrote_only(request, @changes, done, old_table, new_table)
 }
 
@@ -313,11 +311,7 @@ pub spec fn Call.undid_slice(
     and @undos.size == now_undone
     and now_undone > undone
     and @undos[..undone] == before.undos
-    and (if now_undone == @changes.size {
-      @ending() is some(:cancelled)
-    } else {
-      @ending() is none
-    })
+    and (if now_undone == @changes.size { @ending() is some(:cancelled) } else { @is_open() })
     and undid_only(@undos, undone, before.standing_end(), old_table, new_table)
 }
 

@@ -76,7 +76,7 @@ pub spec fn is_current(cookie: Cookie, attempt: Attempt, known_calls: [Call]) ->
   index = Int(attempt.call)
   issued_for(cookie) == attempt
     and could_be_from(cookie, known_calls)
-    and known_calls[index].ending() is none
+    and known_calls[index].is_open()
     and issued_after(cookie) == known_calls[index].slice_count()
 }
 

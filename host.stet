@@ -113,7 +113,7 @@ pub fn Host.resume(
 ) -> Outcome {
   claim if not (old self).accepts(guest, call, cookie) {
     @refused(old self, guest, call, result)
-  } else if (old @calls)[Int(call)].undos.is_empty() {
+  } else if (old @calls)[Int(call)].undo_slices.is_empty() {
     @ran_slice(old self, call, budget, result)
   } else {
     @undid_slice(old self, call, budget, result)
@@ -123,8 +123,8 @@ pub fn Host.resume(
 
   match @reason_to_refuse(guest, call, cookie) {
     some(reason) => @refuse(guest, call, reason)
-    none if @calls[Int(call)].has_undone() => @undo_slice(call, budget)
-    none => @run_slice(call, budget)
+    none if @calls[Int(call)].undo_slices.is_empty() => @run_slice(call, budget)
+    none => @undo_slice(call, budget)
   }
 }
 

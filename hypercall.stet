@@ -3,10 +3,14 @@
 
 pub module
 
-// A program that imports the package and says one of the last two lines proves it again. That fails
-// if a `proved require` calls ordinary code, even through a spec function, since the importer then
-// only assumes that the call returns. So write those with fields, constants and spec functions.
-// test/release.sh checks this.
+// A program that imports the package may say `must not panic` or `must terminate` too. It then has
+// to prove that again for this code, and it can't tell that an ordinary function returns when a
+// `proved require` calls it. One such call is enough to stop that program's release, even though
+// the package's own proofs pass.
+//
+// So write each `proved require`, and each spec function that it uses, with fields, constants and
+// spec functions. That's why there's `Call.is_open` as well as `Call.ending`, and `largest_frame`
+// in place of `Frame.max_value()`. test/release.sh fails if one of them slips.
 must be proved
 must not panic
 must terminate

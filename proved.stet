@@ -89,7 +89,7 @@ pub fn call_starts_once(
   for action in later {
     // The call has run a slice or has ended, and neither is ever undone.
     invariant Int(call) < host.calls.size
-      and (host.calls[Int(call)].slices.size > 0 or host.calls[Int(call)].ending() is not none)
+      and (host.calls[Int(call)].slices.size > 0 or not host.calls[Int(call)].is_open())
 
     _ = apply(edit host, action)
   }
@@ -229,7 +229,7 @@ pub fn guest_gets_its_range(edit host: Host, request: Request, budgets: [Size]) 
 
     invariant current.request == request
       and current.slices.size == resumptions + 1
-      and not current.has_undone()
+      and current.undo_slices.is_empty()
     invariant has_remapped(request, current.changes.size, before, host.page_tables[guest])
     invariant match outcome {
       :preempted(latest) => host.accepts(request.guest, call, latest)
@@ -258,7 +258,7 @@ pub fn only_its_guest_undoes_a_call(edit host: Host, call: CallId, action: Actio
         and named == call
         and (old host).is_issuer_of(cookie, before.request, Int(call))
         and cookies.issued_after(cookie) == before.slices.size + before.undo_slices.size
-        and (action is :cancel(_, _, _, _) or not before.undos.is_empty())
+        and (action is :cancel(_, _, _, _) or not before.undo_slices.is_empty())
     }
     :submit(_) | :start(_, _) | :abandon(_) => false
   }
@@ -283,7 +283,7 @@ pub fn cancelled_call_never_goes_forward(
 
   _ = host.cancel(guest, call, cookie, budget)
   for action in later {
-    invariant Int(call) < host.calls.size and host.calls[Int(call)].has_undone()
+    invariant Int(call) < host.calls.size and not host.calls[Int(call)].undo_slices.is_empty()
     invariant host.calls[Int(call)].changes == before.changes
 
     _ = apply(edit host, action)
@@ -386,7 +386,7 @@ spec fn spent_well(
   from = min(before.standing_end(), after.standing_end())
   to = max(before.standing_end(), after.standing_end())
   left = budget - total_cost(slow_pages, guest, from, to)
-  next_cost = cost_of(slow_pages, guest, if after.has_undone() { from - 1 } else { to })
+  next_cost = cost_of(slow_pages, guest, if after.undo_slices.is_empty() { to } else { from - 1 })
 
   (left >= 0 or to - from == 1 or budget == Size.largest())
     and (if was_preempted { from < to and left < next_cost and budget < Size.largest() })

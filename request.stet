@@ -9,9 +9,9 @@ pub type Page = Size
 // The number of a frame of the host's memory.
 pub type Frame = u64
 
-// These are constants so that a `proved require` can use them (see hypercall.stet).
+// Use these names, since a `proved require` can't call the functions (see hypercall.stet).
 pub const largest_page: Page = Size.largest()
-const largest_frame = Frame.max_value()
+pub const largest_frame = Frame.max_value()
 
 // The frame that each page is mapped to, from page 0 on.
 pub type PageTable = List<Frame>
@@ -44,7 +44,7 @@ pub spec fn Request.first_fault(self, tables: [PageTable]) -> Rejection? {
     :no_pages
   } else if @first_page + @page_count - 1 >= tables[Int(@guest)].size {
     :pages_out_of_range
-  } else if @first_frame + @page_count - 1 > Frame.max_value() {
+  } else if @first_frame + @page_count - 1 > largest_frame {
     :frames_out_of_range
   } else {
     none

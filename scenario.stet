@@ -112,7 +112,7 @@ pub fn Scenario.run(self) -> Report fails BadStep {
   for index in 0..@requests.size {
     invariant player.is_playing(self, @schedule)
     invariant player.so_far() == scheduled.after_finishing_first(index, @default_budget)
-    invariant every i in 0..index { player.host.calls[i].ending() is not none }
+    invariant every i in 0..index { not player.host.calls[i].is_open() }
 
     player.finish(CallId(index), @default_budget)
   }
@@ -133,7 +133,7 @@ type Player { host: Host, issued: List<List<Cookie>> }
 
   // Each open call can go on, whatever has been replayed.
   claim every i, call in @host.calls {
-    if call.ending() is none {
+    if call.is_open() {
       match @issued[i].last() {
         some(cookie) => @host.accepts(call.request.guest, CallId(i), cookie)
         none => call.is_queued()
@@ -215,7 +215,7 @@ fn Player.finish(edit self, call: CallId, budget: Size) {
   proved require Int(call) < @host.calls.size
 
   spec finished = (old self).so_far().after_finishing(Int(call), budget)
-  claim @follows(old self, []) and @host.calls[Int(call)].ending() is not none
+  claim @follows(old self, []) and not @host.calls[Int(call)].is_open()
   claim @so_far() == finished and @host.refusals == old @host.refusals
 
   while @host.calls[Int(call)].ending() is none {
@@ -331,11 +331,11 @@ spec fn is_abandoned(call: Call) -> Bool { call.ending() is some(:abandoned) }
 
 // A limit on how often a call's guest still has to run it. The 1 is for a call that's rejected.
 spec fn slices_left(call: Call) -> Int {
-  if call.ending() is not none { return 0 }
-  if call.has_undone() {
-    call.changes.size - call.undos.size
-  } else {
+  if not call.is_open() { return 0 }
+  if call.undo_slices.is_empty() {
     call.request.page_count - call.changes.size + 1
+  } else {
+    call.changes.size - call.undos.size
   }
 }
 
@@ -348,7 +348,7 @@ spec fn Player.is_playing(self, scenario: Scenario, played: [Step]) -> Bool {
     and every i, call in @host.calls {
       call.request == scenario.requests[i]
         and is_abandoned(call) == drops(played, i)
-        and (call.undos.is_empty() or cancels(played, i, call.request))
+        and (call.undo_slices.is_empty() or cancels(played, i, call.request))
     }
 }
 
@@ -361,8 +361,10 @@ spec fn Player.follows(self, before: Player, played: [Step]) -> Bool {
     and every i, call in @host.calls {
       earlier = before.host.calls[i]
       call.request == earlier.request
-        and (earlier.ending() is none or call.ending() is not none)
+        and (earlier.is_open() or not call.is_open())
         and is_abandoned(call) == (is_abandoned(earlier) or drops(played, i))
-        and (call.undos.is_empty() or earlier.has_undone() or cancels(played, i, call.request))
+        and (call.undo_slices.is_empty()
+          or not earlier.undo_slices.is_empty()
+          or cancels(played, i, call.request))
     }
 }
