@@ -195,15 +195,13 @@ fn Player.replay(edit self, replay: Replay) fails Problem {
   if Int(replay.call) >= @issued.size { fail :unknown_call }
   issued = @issued.get(Int(replay.cookie_from)) else fail :unknown_call
   cookie = issued.get(replay.cookie_index else (issued.size - 1)) else fail :no_such_cookie
-  outcome = if replay.cancels {
-    @host.cancel(replay.guest, replay.call, cookie, replay.budget)
+  ask: Ask = if replay.cancels {
+    :cancel(replay.guest, cookie)
   } else {
-    @host.resume(replay.guest, replay.call, cookie, replay.budget)
+    :resume(replay.guest, cookie)
   }
 
-  proof slice_is_as_expected(old @host, @host, replay.call, replay.budget, outcome)
-  proof undo_is_as_expected(old @host, @host, replay.call, replay.budget, outcome)
-  if outcome is :preempted(next) { @issued[Int(replay.call)].push(next) }
+  @ask_host(ask, replay.call, replay.budget)
 }
 
 fn Player.check_is_open(self, call: CallId) fails Problem {
@@ -235,14 +233,29 @@ fn Player.run_slice(edit self, call: CallId, budget: Size) {
   claim slices_left(@host.calls[Int(call)]) < slices_left(old @host.calls[Int(call)])
 
   index = Int(call)
-  outcome = match @issued[index].last() {
-    some(cookie) => @host.resume(@host.calls[index].request.guest, call, cookie, budget)
-    none => @host.start(call, budget)
+  ask: Ask = match @issued[index].last() {
+    some(cookie) => :resume(@host.calls[index].request.guest, cookie)
+    none => :start
+  }
+
+  @ask_host(ask, call, budget)
+}
+
+// The three ways in which a guest can ask for a slice of a call.
+type Ask = start | resume(GuestId, Cookie) | cancel(GuestId, Cookie)
+
+// Asks for a slice, and keeps any cookie that it returns.
+inline fn Player.ask_host(edit self, ask: Ask, call: CallId, budget: Size) {
+  proved require Int(call) < @host.calls.size
+
+  outcome = match ask {
+    :start => @host.start(call, budget)
+    :resume(guest, cookie) => @host.resume(guest, call, cookie, budget)
+    :cancel(guest, cookie) => @host.cancel(guest, call, cookie, budget)
   }
 
   proof slice_is_as_expected(old @host, @host, call, budget, outcome)
-  proof undo_is_as_expected(old @host, @host, call, budget, outcome)
-  if outcome is :preempted(cookie) { @issued[index].push(cookie) }
+  if outcome is :preempted(next) { @issued[Int(call)].push(next) }
 }
 
 spec fn Scenario.can_play_first(self, count: Int) -> Bool {
@@ -290,9 +303,7 @@ proof fn slice_is_as_expected(
   claim if after.ran_slice(before, id, budget, outcome) {
     done_by(after) == done_by(before).after_forward_slice(Int(id), budget)
   }
-}
 
-proof fn undo_is_as_expected(before: Host, after: Host, id: CallId, budget: Int, outcome: Outcome) {
   claim if after.undid_slice(before, id, budget, outcome) {
     done_by(after) == done_by(before).after_undo_slice(Int(id), budget)
   }
