@@ -1,7 +1,7 @@
 #!/bin/sh
 # Users copy the way that README.md and the demo choose a key. So this proves, of the code as each
-# shows it, that two hosts get different keys whatever is drawn. proved.stet has the rest, which is
-# that hosts with different keys refuse each other's cookies.
+# shows it, that two hosts get different keys whatever is drawn. laws/cookies.stet has the rest,
+# which is that hosts with different keys refuse each other's cookies.
 set -e
 
 . test/helpers.sh
