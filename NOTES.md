@@ -14,7 +14,6 @@
 8. **Releases.** What README.md says that an importing program can have proved, a new program that adds the package can release.
 
 ## Other rules
-- A request or a slow page that names no guest is guest 0's.
 - A page table has no holes and never changes size. Several pages may map to one frame, even across guests.
 - A page that already has the requested frame still counts as remapped, and is listed as a change. Likewise, an undo that leaves the frame as it was is listed. Both pay the page's full cost.
 - A request is checked when it starts, so one that never starts is reported as abandoned, even if it's invalid.
