@@ -312,9 +312,8 @@ pub spec fn Host.refused(
   call: CallId,
   outcome: Outcome,
 ) -> Bool {
-  outcome is :refused(reason) and @changed_only(before, call: none, pages_of: none, refused: [
-    Refusal { guest, call, reason },
-  ])
+  :refused(reason) = outcome else return false
+  @changed_only(before, call: none, pages_of: none, refused: [Refusal { guest, call, reason }])
 }
 
 // All that has happened since `before` is that this call was given this ending.
